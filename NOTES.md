@@ -1,0 +1,18 @@
+# Notes
+
+## Open questions about the spec
+- **What is "survivable"?** Here, no day of the tally is beyond the bees' capacity. The spec has no
+  input for honey stores, so starving isn't judged: the keeper compares the honey with the stores.
+- **How much water is a drip?** Here, any at all on the ceiling, on any day. Frost counts, since it
+  thaws onto the bees. Wet walls or a wet floor still count as "stays dry".
+- **Is a dry setup that kills the colony better than a survivable one that drips?** Here, no.
+- **The spec gives no equations, units or ranges.** Those in README.md are our choice, and haven't
+  been checked against a real hive.
+
+## Rules that must always hold
+1. Every day in my tally is counted once: as loose, as tight or as beyond the bees' capacity.
+2. The cluster never packs tighter than the limit that I gave.
+3. A setup that drips from the ceiling is never ranked above a survivable one that stays dry.
+4. A setup that kills my bees never wins by burning less honey than one that they survive.
+5. The bees make extra heat only when they can shrink no further, and never more than their maximum.
+6. The heat and the water that come from the honey are all accounted for.
