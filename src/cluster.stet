@@ -1,0 +1,77 @@
+// How a ball of bees answers the temperature of the air around it.
+//
+// The bees keep the ball's outer layer, the mantle, from cooling below a set temperature. They do
+// that by shrinking the ball for as long as they can, and only then by making more heat.
+import math { pi }
+import ./honey
+
+type BeeCount = Int where 100 <= it <= 200_000
+type BeeMass = F64 where 50.0 <= it <= 300.0
+type HeatRate = F64 where 0.1 <= it <= 200.0
+type Packing = F64 where 0.1 <= it <= 10.0
+type MantleTemperature = F64 where 0.0 <= it <= 20.0
+type MantleLoss = F64 where 0.5 <= it <= 30.0
+
+pub data Colony {
+  bees: BeeCount,
+  bee_mass_mg: BeeMass = 110.0,
+  resting_w_per_kg: HeatRate = 4.0,
+  max_w_per_kg: HeatRate = 20.0,
+  loosest_bees_per_cm3: Packing = 0.7,
+  tightest_bees_per_cm3: Packing = 2.0,
+  mantle_c: MantleTemperature = 10.0,
+  mantle_loss_w_per_m2k: MantleLoss = 5.0,
+}
+  where resting_w_per_kg <= max_w_per_kg, "has a resting_w_per_kg above its max_w_per_kg",
+    loosest_bees_per_cm3 <= tightest_bees_per_cm3,
+    "has a loosest_bees_per_cm3 above its tightest_bees_per_cm3"
+
+pub type State = loose | tight | beyond
+
+pub data Cluster {
+  state: State,
+  bees_per_cm3: F64,
+  heat_w: F64,  // All the energy of the honey that's burned.
+}
+
+fn Colony.mass_kg(self) -> F64 { F64(@bees) * @bee_mass_mg / 1e6 }
+
+pub fn Colony.resting_heat_w(self) -> F64 { @resting_w_per_kg * @mass_kg() }
+
+pub fn Colony.max_heat_w(self) -> F64 { @max_w_per_kg * @mass_kg() }
+
+pub fn Colony.radius_m(self, bees_per_cm3: F64) -> F64 {
+  volume_cm3 = F64(@bees) / bees_per_cm3
+  (volume_cm3 * 3.0 / (4.0 * pi)).cbrt() / 100.0
+}
+
+// The heat that keeps the mantle warm when the ball is as small as it can be.
+fn Colony.heat_needed_w(self, air_c: F64) -> F64 {
+  radius = @radius_m(@tightest_bees_per_cm3)
+  loss = @mantle_loss_w_per_m2k * 4.0 * pi * radius * radius * (@mantle_c - air_c)
+  loss / honey.warming_share
+}
+
+// The packing at which the ball loses just its resting heat, given that the tightest ball would
+// lose `share` of that. In warm air no ball loses enough, and the bees spread out all they can.
+fn Colony.loose_packing(self, share: F64) -> F64 {
+  // The loss goes with the ball's area, and the packing with its volume.
+  balanced = if share > 0.0 { @tightest_bees_per_cm3 * share * share.sqrt() } else { 0.0 }
+  balanced.clamp(@loosest_bees_per_cm3, @tightest_bees_per_cm3)
+}
+
+pub fn Colony.cluster_in(self, air_c: F64) -> Cluster {
+  claim result.bees_per_cm3 <= @tightest_bees_per_cm3
+  claim @resting_heat_w() <= result.heat_w <= @max_heat_w()
+  claim if result.heat_w > @resting_heat_w() { result.bees_per_cm3 == @tightest_bees_per_cm3 }
+
+  needed = @heat_needed_w(air_c)
+  resting = @resting_heat_w()
+  if needed <= resting {
+    Cluster { state: :loose, bees_per_cm3: @loose_packing(needed / resting), heat_w: resting }
+  } else if needed <= @max_heat_w() {
+    Cluster { state: :tight, bees_per_cm3: @tightest_bees_per_cm3, heat_w: needed }
+  } else {
+    Cluster { state: :beyond, bees_per_cm3: @tightest_bees_per_cm3, heat_w: @max_heat_w() }
+  }
+}
