@@ -1,0 +1,41 @@
+// Moist air at sea level. A humidity here is kilograms of vapour for each kilogram of air.
+
+pub const heat_capacity = 1005.0  // J/kg K
+
+const pressure_pa = 101_325.0
+const gas_constant = 287.05  // J/kg K
+const vapour_to_air_weight = 0.622
+
+pub fn kelvin(celsius: F64) -> F64 { celsius + 273.15 }
+
+pub fn kg_per_m3(celsius: F64) -> F64 { pressure_pa / (gas_constant * kelvin(celsius)) }
+
+// These two are the Magnus formulas, with the WMO's coefficients.
+fn over_water_pa(celsius: F64) -> F64 { 611.2 * (17.62 * celsius / (243.12 + celsius)).exp() }
+
+fn over_ice_pa(celsius: F64) -> F64 { 611.2 * (22.46 * celsius / (272.62 + celsius)).exp() }
+
+fn humidity_of(vapour_pa: F64) -> F64 {
+  vapour_to_air_weight * vapour_pa / (pressure_pa - vapour_pa)
+}
+
+// The humidity above which dew forms, or below freezing, frost.
+pub fn saturation(celsius: F64) -> F64 {
+  humidity_of(if celsius < 0.0 { over_ice_pa(celsius) } else { over_water_pa(celsius) })
+}
+
+// A weather report gives relative humidity over liquid water, even below freezing.
+pub fn reported_humidity(celsius: F64, percent: F64) -> F64 {
+  humidity_of(over_water_pa(celsius) * percent / 100.0)
+}
+
+test "saturation matches a psychrometric table, in grams for each kilogram" {
+  (celsius, grams) = each((-20.0, 0.635), (-10.0, 1.60), (0.0, 3.77), (20.0, 14.7), (35.0, 36.6))
+  expect (saturation(celsius) * 1000.0).is_near(grams, grams * 0.005)
+}
+
+test "a reported humidity is over water" {
+  expect (reported_humidity(-10.0, 50.0) * 1000.0).is_near(0.881, 0.005)
+}
+
+expect kg_per_m3(0.0).is_near(1.292, 0.001)
