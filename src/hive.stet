@@ -13,16 +13,16 @@ type Name = Text
   where not it.is_blank(), "can't be blank",
     not it.chars.any(c => c.is_unsafe_to_print()), "can't have a control character"
 
-table Material | w_per_mk: F64 {
-  softwood     | 0.12
-  plywood      | 0.13
-  eps          | 0.036
-  xps          | 0.030
-  polyiso      | 0.025
-  wool         | 0.040
-  cork         | 0.045
-  shavings     | 0.070
-  straw        | 0.060
+pub table Material | w_per_mk: F64 {
+  softwood         | 0.12
+  plywood          | 0.13
+  eps              | 0.036
+  xps              | 0.030
+  polyiso          | 0.025
+  wool             | 0.040
+  cork             | 0.045
+  shavings         | 0.070
+  straw            | 0.060
 }
 
 pub data Layer { mm: Thickness, material: Material? = none, w_per_mk: Conductivity? = none }
