@@ -1,0 +1,63 @@
+// Adds up a setup's days over a tally of the season's temperatures.
+import ./cluster { State }
+import ./day { Day, OutdoorTemperature, Percent, Weather, Wintering }
+import ./honey
+import ./surface { Surface }
+
+pub const seconds_a_day = 86_400.0
+
+// A season fits in a year.
+pub const max_days = 366
+
+pub type DayCount = Int where 0 <= it <= max_days
+
+// The days of the season that had one mean temperature.
+pub data TallyRow {
+  outdoor_c: OutdoorTemperature,
+  days: DayCount,
+  humidity_percent: Percent = 80.0,
+}
+
+// A row of the tally, and what each of its days is like in the hive.
+pub data Spell { outdoor_c: F64, days: DayCount, day: Day }
+
+pub data Season { name: Text, spells: List<Spell> }
+
+pub fn solve(wintering: Wintering, tally: [TallyRow]) -> Season {
+  // Every day of the tally is counted once.
+  claim result.days_in(:loose) + result.days_in(:tight) + result.days_in(:beyond)
+    == tally.sum(row => row.days)
+  claim result.spells.size == tally.size
+  claim every i, row in tally {
+    result.spells[i].days == row.days and result.spells[i].outdoor_c == row.outdoor_c
+  }
+
+  // The cluster never packs tighter than the limit.
+  claim every spell in result.spells {
+    spell.day.cluster.bees_per_cm3 <= wintering.colony.tightest_bees_per_cm3
+  }
+
+  spells = tally.map(row => {
+    weather = Weather { outdoor_c: row.outdoor_c, humidity_percent: row.humidity_percent }
+    Spell { outdoor_c: row.outdoor_c, days: row.days, day: wintering.solve(weather) }
+  })
+
+  Season { name: wintering.setup.name, spells }
+}
+
+pub fn Season.days_in(self, state: State) -> Int {
+  @spells.sum(spell => if spell.day.cluster.state == state { spell.days } else { 0 })
+}
+
+pub fn Season.wet_days(self, surface: Surface) -> Int {
+  @spells.sum(spell => if spell.day.water_kg_s(surface) > 0.0 { spell.days } else { 0 })
+}
+
+// Adds up a rate, given for each second, over the whole season.
+fn Season.total(self, rate: fn(Day) -> F64) -> F64 {
+  @spells.sum(spell => rate(spell.day) * seconds_a_day * F64(spell.days))
+}
+
+pub fn Season.honey_kg(self) -> F64 { @total(day => honey.kg_per_second(day.cluster.heat_w)) }
+
+pub fn Season.water_kg(self, surface: Surface) -> F64 { @total(day => day.water_kg_s(surface)) }
