@@ -2,6 +2,7 @@
 //
 // The bees keep the ball's outer layer, the mantle, from cooling below a set temperature. They do
 // that by shrinking the ball for as long as they can, and only then by making more heat.
+import json { Json }
 import math { pi }
 import ./honey
 
@@ -12,7 +13,7 @@ type Packing = F64 where 0.1 <= it <= 10.0
 type MantleTemperature = F64 where 0.0 <= it <= 20.0
 type MantleLoss = F64 where 0.5 <= it <= 30.0
 
-pub data Colony {
+pub data Colony is Json {
   bees: BeeCount,
   bee_mass_mg: BeeMass = 110.0,
   resting_w_per_kg: HeatRate = 4.0,
@@ -43,6 +44,15 @@ pub fn Colony.max_heat_w(self) -> F64 { @max_w_per_kg * @mass_kg() }
 pub fn Colony.radius_m(self, bees_per_cm3: F64) -> F64 {
   volume_cm3 = F64(@bees) / bees_per_cm3
   (volume_cm3 * 3.0 / (4.0 * pi)).cbrt() / 100.0
+}
+
+// Keeps the ball from spreading beyond the hive. Returns none if even the tightest ball won't fit.
+pub fn Colony.confined_to(self, room_cm3: F64) -> Colony? {
+  claim if result is some(confined) { confined.tightest_bees_per_cm3 == @tightest_bees_per_cm3 }
+
+  filling = F64(@bees) / room_cm3
+  if filling > @tightest_bees_per_cm3 { return none }
+  Colony { ..self, loosest_bees_per_cm3: max(@loosest_bees_per_cm3, filling) }
 }
 
 // The heat that keeps the mantle warm when the ball is as small as it can be.

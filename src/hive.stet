@@ -1,4 +1,5 @@
 // The keeper's hive, and the wraps and vents that may be put on it.
+import json { Json }
 import ./air
 import ./surface { Panel, Surface }
 
@@ -25,11 +26,11 @@ pub table Material | w_per_mk: F64 {
   straw            | 0.060
 }
 
-pub data Layer { mm: Thickness, material: Material? = none, w_per_mk: Conductivity? = none }
+pub data Layer is Json { mm: Thickness, material: Material? = none, w_per_mk: Conductivity? = none }
   where (material is none) != (w_per_mk is none), "needs either a material or a w_per_mk"
 
 // The sizes are inside ones. The ceiling and the floor are like the walls unless they're given.
-pub data Hive {
+pub data Hive is Json {
   width_cm: Length,
   depth_cm: Length,
   height_cm: Length,
@@ -40,7 +41,7 @@ pub data Hive {
 }
 
 // One way to winter the hive. Its layers go over the hive's own.
-pub data Setup {
+pub data Setup is Json {
   name: Name,
   entrance_cm2: EntranceArea,
   top_vent_cm2: VentArea = 0.0,
@@ -53,6 +54,8 @@ fn Layer.resistance(self) -> F64 {
   w_per_mk = (@material?.w_per_mk else @w_per_mk) else panic("a layer has one or the other")
   @mm / 1000.0 / w_per_mk
 }
+
+pub fn Hive.volume_cm3(self) -> F64 { @width_cm * @depth_cm * @height_cm }
 
 pub fn Hive.panel(self, setup: Setup, surface: Surface) -> Panel {
   (area_cm2, own, added) = match surface {

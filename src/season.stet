@@ -1,4 +1,5 @@
 // Adds up a setup's days over a tally of the season's temperatures.
+import json { Json }
 import ./cluster { State }
 import ./day { Day, OutdoorTemperature, Percent, Weather, Wintering }
 import ./honey
@@ -12,7 +13,7 @@ pub const max_days = 366
 pub type DayCount = Int where 0 <= it <= max_days
 
 // The days of the season that had one mean temperature.
-pub data TallyRow {
+pub data TallyRow is Json {
   outdoor_c: OutdoorTemperature,
   days: DayCount,
   humidity_percent: Percent = 80.0,

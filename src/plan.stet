@@ -1,0 +1,41 @@
+// The file that the keeper writes, and the comparison that it asks for.
+import json { Json }
+import ./cluster { Colony }
+import ./day { Wintering }
+import ./hive { Hive, Setup }
+import ./ranking
+import ./season { Season, TallyRow }
+
+type Setups = List<Setup>
+  where not it.is_empty(), "must have at least one setup",
+    Set.of(it.map(setup => setup.name)).size == it.size, "can't use a name twice"
+
+type Tally = List<TallyRow> where is_one_season(it), "must add up to between 1 and 366 days"
+
+fn is_one_season(tally: [TallyRow]) -> Bool { 1 <= tally.sum(row => row.days) <= season.max_days }
+
+pub data Plan is Json { colony: Colony, hive: Hive, setups: Setups, tally: Tally }
+  where colony.confined_to(hive.volume_cm3()) is not none,
+    "has more bees than fit in the hive at tightest_bees_per_cm3"
+
+// Fails on a name that it doesn't know, so that a misspelled wrap isn't taken for no wrap.
+pub fn read(source: [u8]) -> Plan { json.decode_strict<Plan>(source, accepts_non_finite: false) }
+
+// Solves each setup's season, and returns them best first.
+pub fn Plan.compare(self) -> List<Season> {
+  claim result.size == @setups.size
+  claim every solved in result {
+    solved.days_in(:loose) + solved.days_in(:tight) + solved.days_in(:beyond)
+      == @tally.sum(row => row.days)
+  }
+
+  claim every solved in result {
+    every spell in solved.spells {
+      spell.day.cluster.bees_per_cm3 <= @colony.tightest_bees_per_cm3
+    }
+  }
+
+  colony = @colony.confined_to(@hive.volume_cm3()) else panic("a plan's bees fit in its hive")
+  seasons = @setups.map(setup => season.solve(Wintering { colony, hive: @hive, setup }, @tally))
+  ranking.rank(seasons)
+}
