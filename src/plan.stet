@@ -1,5 +1,6 @@
 // The file that the keeper writes, and the comparison that it asks for.
 import json { Json }
+import scan
 import ./cluster { Colony }
 import ./day { Wintering }
 import ./hive { Hive, Setup }
@@ -20,6 +21,17 @@ pub data Plan is Json { colony: Colony, hive: Hive, setups: Setups, tally: Tally
 
 // Fails on a name that it doesn't know, so that a misspelled wrap isn't taken for no wrap.
 pub fn read(source: [u8]) -> Plan { json.decode_strict<Plan>(source, accepts_non_finite: false) }
+
+// Says what's wrong with a plan that couldn't be read, and on which line.
+pub fn describe_mistake(mistake: json.Error, source: [u8]) -> Text {
+  reason = "{mistake.reason}"
+  if mistake.path.is_empty() { return "the plan {reason}" }
+
+  // Some reasons already begin with their line.
+  if reason.starts_with("line ") { return "{reason} (at {mistake.path})" }
+  offset = mistake.offset else return "{mistake.path} {reason}"
+  "line {scan.position(source.utf8_lossy(), offset).line}: {mistake.path} {reason}"
+}
 
 // Solves each setup's season, and returns them best first.
 pub fn Plan.compare(self) -> List<Season> {
