@@ -15,3 +15,11 @@ foam lid            dry                  5.41 kg in 151 days  0.76 kg in 151 day
 foam walls          3.12 kg in 151 days  0.04 kg in 6 days    1.73 kg in 151 days
 bare                0.58 kg in 114 days  5.33 kg in 151 days  0.70 kg in 151 days
 bare, wide open     0.08 kg in 18 days   0.37 kg in 18 days   0.09 kg in 42 days
+
+Coldest day, -26.0 °C  Cluster  Radius cm  Packed  Hive °C  Humidity  Air L/min  Heat W  Honey g
+foam box                 tight       12.1    100%     -5.6       78%        1.8    16.6      113
+foam box, top vent       tight       12.1    100%     -9.1       84%       17.1    20.4      139
+foam lid                 tight       12.1    100%    -12.2       88%        1.7    23.7      161
+foam walls               tight       12.1    100%     -7.4       81%        1.8    18.6      126
+bare                     tight       12.1    100%    -13.9       90%        1.7    25.5      173
+bare, wide open          tight       12.1    100%    -20.5      100%      147.8    32.5      221

@@ -1,4 +1,4 @@
-// huddle PLAN
+// huddle PLAN [--days]
 //
 // Reads a keeper's plan, and prints how each of its setups would get through the winter.
 import cli
@@ -10,7 +10,10 @@ import ./report
 // Compares hive wraps and vents by the honey that a winter cluster burns, and by where water
 // collects. PLAN is a JSON file with a colony, a hive, setups and a tally of temperatures, or - for
 // standard input. README.md describes it.
-data Options { plan: cli.FileOrDash }
+data Options {
+  plan: cli.FileOrDash,
+  days: Bool,  // also show each setup at every temperature in the tally
+}
 
 Options is cli.Cli { plan as "PLAN" }
 
@@ -28,7 +31,12 @@ fn main() -> u8 {
     return report_error(1, plan.describe_mistake(e, source))
   }
 
-  output = report.summary(keepers_plan.compare())
+  ranked = keepers_plan.compare()
+  var output = report.summary(keepers_plan.colony, ranked)
+  if options.days {
+    output += "\n{report.every_day(keepers_plan.colony, ranked)}"
+  }
+
   io.with_stdout(add => add(output)) catch e {
     return report_error(3, "the output is incomplete: {e}")
   }

@@ -56,3 +56,22 @@ test "a missing file or operand exits with 2" with scenarios {
     expect run_command("").exit_code == 2
   })
 }
+
+test "--days adds each setup's days, warmest first, without those that never came" with scenarios {
+  with_tool(() => {
+    expect run_command("plan.json --days").stdout.starts_with(backyard_report)
+
+    (hive_and_setups, _) = backyard.cut_bytes(`"tally"`)
+    tally = `"tally": [{"outdoor_c": -10, "days": 3}, {"outdoor_c": -50, "days": 0},`
+      + `{"outdoor_c": 10, "days": 2}]}`
+    output = run_command("- --days", input: hive_and_setups.utf8_lossy() + tally).stdout
+    expect output.contains("Coldest day, -10.0 °C")
+    expect output.count("Each day with") == 6
+
+    (_, some(bare)) = output.cut_text("Each day with bare\n") else panic("bare has a table")
+    lines = bare.lines().map(line => line.words().list().join(" "))
+    expect lines[1] == "10.0 2 loose 17.2 35% 13.1 89% 1.6 6.6 45 dry 19.3 4.6"
+    expect lines[2] == "-10.0 3 tight 12.1 100% -3.3 79% 1.6 14.2 96 7.5 49.0 5.5"
+    expect lines.size == 3  // The bare hive ranks last, so nothing follows.
+  })
+}

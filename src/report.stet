@@ -1,12 +1,35 @@
 // Writes the comparison out for the keeper. Every table keeps the order of the ranking.
 import unicode
+import ./air
+import ./cluster { Colony }
+import ./day { Day }
+import ./honey
 import ./ranking { is_dripping, is_survivable }
-import ./season { Season }
+import ./season { Season, Spell, seconds_a_day }
 import ./surface { Surface }
 
 // `ranked` has at least one season, and the best is first.
-pub fn summary(ranked: [Season]) -> Text {
-  [advice(ranked[0]), ranking_table(ranked), condensation_table(ranked)].join("\n")
+pub fn summary(colony: Colony, ranked: [Season]) -> Text {
+  tables = [ranking_table(ranked), condensation_table(ranked), coldest_day_table(colony, ranked)]
+  "{advice(ranked[0])}\n{tables.join("\n")}"
+}
+
+// A table for each setup, with a line for each row of the tally, warmest first.
+pub fn every_day(colony: Colony, ranked: [Season]) -> Text {
+  tables = ranked.map(season => {
+    heading: List<Text> = ["Out °C", "Days"]
+    var rows: List<List<Text>> = [heading + day_heading + ["Ceiling g", "Walls g", "Floor g"]]
+    for spell in spells_that_came(season).sorted_by(spell => -spell.outdoor_c) {
+      weather: List<Text> = [degrees(spell.outdoor_c), "{spell.days}"]
+      water = Surface.all.map(surface => day_water(spell.day, surface))
+      rows.push(weather + day_cells(colony, spell.day) + water)
+    }
+
+    alignments = List.filled(rows[0].size, unicode.Align.right)
+    "Each day with {season.name}\n{unicode.format_table(rows, alignments)}"
+  })
+
+  tables.join("\n")
 }
 
 fn advice(best: Season) -> Text {
@@ -71,4 +94,55 @@ fn condensation_table(ranked: [Season]) -> Text {
   }
 
   unicode.format_table(rows, [])
+}
+
+fn spells_that_came(season: Season) -> List<Spell> { season.spells.filter(spell => spell.days > 0) }
+
+// Adding zero turns -0.0 into 0.0.
+fn degrees(celsius: F64) -> Text { (celsius.round_to(1) + 0.0).to_fixed(1) }
+
+fn grams_a_day(kg_per_second: F64) -> F64 { kg_per_second * 1000.0 * seconds_a_day }
+
+fn day_water(day: Day, surface: Surface) -> Text {
+  water = day.water_kg_s(surface)
+  if water > 0.0 { water_amount(grams_a_day(water), 1) } else { "dry" }
+}
+
+const day_heading: List<Text> = [
+  "Cluster",
+  "Radius cm",
+  "Packed",
+  "Hive °C",
+  "Humidity",
+  "Air L/min",
+  "Heat W",
+  "Honey g",
+]
+
+fn day_cells(colony: Colony, day: Day) -> List<Text> {
+  packing = day.cluster.bees_per_cm3
+  [
+    day.cluster.state.name,
+    (colony.radius_m(packing) * 100.0).to_fixed(1),
+    "{(packing / colony.tightest_bees_per_cm3 * 100.0).to_fixed(0)}%",
+    degrees(day.inside_c),
+    "{(day.humidity / air.saturation(day.inside_c) * 100.0).to_fixed(0)}%",
+    (day.airflow_m3_s * 60_000.0).to_fixed(1),
+    day.cluster.heat_w.to_fixed(1),
+    grams_a_day(honey.kg_per_second(day.cluster.heat_w)).to_fixed(0),
+  ]
+}
+
+fn coldest_spell(season: Season) -> Spell {
+  spells_that_came(season).min_by(spell => spell.outdoor_c) else panic("a tally has a day")
+}
+
+fn coldest_day_table(colony: Colony, ranked: [Season]) -> Text {
+  title = "Coldest day, {degrees(coldest_spell(ranked[0]).outdoor_c)} °C"
+  var rows: List<List<Text>> = [[title] + day_heading]
+  for season in ranked {
+    rows.push([season.name] + day_cells(colony, coldest_spell(season).day))
+  }
+
+  unicode.format_table(rows, [:left] + List.filled(day_heading.size, unicode.Align.right))
 }
