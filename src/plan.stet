@@ -36,6 +36,8 @@ pub fn describe_mistake(mistake: json.Error, source: [u8]) -> Text {
 // Solves each setup's season, and returns them best first.
 pub fn Plan.compare(self) -> List<Season> {
   claim result.size == @setups.size
+  claim ranking.keeps_drips_below_dry(result)
+  claim ranking.keeps_survivors_on_top(result)
   claim every solved in result {
     solved.days_in(:loose) + solved.days_in(:tight) + solved.days_in(:beyond)
       == @tally.sum(row => row.days)

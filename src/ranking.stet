@@ -27,20 +27,26 @@ spec fn drips(season: Season) -> Bool {
   any spell in season.spells { spell.days > 0 and spell.day.ceiling.water_kg_s > 0.0 }
 }
 
-pub fn rank(seasons: [Season]) -> List<Season> {
-  claim is_permutation(result, seasons)
-
-  // A setup that drips is never above a survivable one that stays dry.
-  claim every below in 0..result.size {
+// A setup that drips is never above a survivable one that stays dry.
+pub spec fn keeps_drips_below_dry(ranked: [Season]) -> Bool {
+  every below in 0..ranked.size {
     every above in 0..below {
-      not (drips(result[above]) and survives(result[below]) and not drips(result[below]))
+      not (drips(ranked[above]) and survives(ranked[below]) and not drips(ranked[below]))
     }
   }
+}
 
-  // Bees that can't keep up burn no more honey, and that must never make their setup look better.
-  claim every below in 0..result.size {
-    every above in 0..below { survives(result[above]) or not survives(result[below]) }
+// Bees that can't keep up burn no more honey, and that must never make their setup look better.
+pub spec fn keeps_survivors_on_top(ranked: [Season]) -> Bool {
+  every below in 0..ranked.size {
+    every above in 0..below { survives(ranked[above]) or not survives(ranked[below]) }
   }
+}
+
+pub fn rank(seasons: [Season]) -> List<Season> {
+  claim is_permutation(result, seasons)
+  claim keeps_drips_below_dry(result)
+  claim keeps_survivors_on_top(result)
 
   // Among survivable setups that are both dry or both dripping, less honey is better.
   claim every below in 0..result.size {
