@@ -16,3 +16,16 @@
 4. A setup that kills my bees never wins by burning less honey than one that they survive.
 5. The bees make extra heat only when they can shrink no further, and never more than their maximum.
 6. The heat and the water that come from the honey are all accounted for.
+
+## Other rules that a user would notice
+- Honey is compared to the gram, and setups that tie keep the plan's order.
+- Setups that aren't survivable go by fewest days beyond capacity, then a dry ceiling, then honey.
+- A day beyond capacity burns honey at the maximum rate, and the rest of the season is still counted.
+- Tally rows may repeat a temperature and come in any order. A row of 0 days counts for nothing.
+  If two rows tie for the coldest day, the first is shown.
+- Bees that can't fit in the hive at the packing limit are refused, and a loose ball never takes more
+  than the hive's volume. Only volume is compared, so the ball may be wider than the box.
+- Bees fan to keep the hive from passing 35 °C, which costs them no honey.
+- The hive's humidity is shown against ice below freezing. At 100%, the extra water counts as the
+  floor's.
+- A field that isn't known, or is given twice, is refused.
