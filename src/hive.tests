@@ -24,6 +24,29 @@ test "a hive's own ceiling takes the place of its wall" {
   expect lidded.panel(bare, :ceiling).resistance.is_near(1.0, 1e-9)
 }
 
+test "each material insulates as building tables say, here for 100 mm in m² K/W" {
+  material = each(Material.all)
+  resistance = match material {
+    :softwood => 0.833
+    :plywood => 0.769
+    :eps => 2.778
+    :xps => 3.333
+    :polyiso => 4.0
+    :wool => 2.5
+    :cork => 2.222
+    :shavings => 1.429
+    :straw => 1.667
+  }
+
+  expect Layer { mm: 100.0, material }.resistance().is_near(resistance, 0.001)
+}
+
+test "a floor that isn't given is like the walls, and not like the ceiling" {
+  lidded = Hive { ..box, ceiling: Layer { mm: 36.0, material: :eps }, floor: none }
+  expect lidded.panel(bare, :floor).resistance.is_near(0.2, 1e-9)
+  expect lidded.panel(bare, :walls).resistance.is_near(0.2, 1e-9)
+}
+
 fn litres_a_minute(hive: Hive, top_vent_cm2: VentArea, inside_c: F64) -> F64 {
   hive.draft_m3_s(Setup { ..bare, top_vent_cm2 }, inside_c, 0.0) * 60_000.0
 }

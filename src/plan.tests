@@ -41,6 +41,10 @@ test "a tally is one season long" {
   expect problem_with(`"days": 60`, `"days": 337`) == "tally must add up to between 1 and 366 days"
   expect problem_with(`{"outdoor_c": 12, "days": 30}, {"outdoor_c": -10, "days": 60}`, "")
     == "tally must add up to between 1 and 366 days"
+
+  both_rows = `30}, {"outdoor_c": -10, "days": 60`
+  expect problem_with(both_rows, "1") == "nothing"
+  expect problem_with(both_rows, "0") == "tally must add up to between 1 and 366 days"
 }
 
 test "a mistake is refused, and its place is named" {
@@ -48,6 +52,8 @@ test "a mistake is refused, and its place is named" {
     ("15000", "0", "colony.bees must be 100 to 200000"),
     ("15000", `15000, "max_w_per_kg": 3`, "colony has a resting_w_per_kg above"),
     ("15000", `15000, "tightest_bees_per_cm3": 0.5`, "colony has a loosest_bees_per_cm3 above"),
+    ("15000", `15000, "bees": 15000`, "colony.bees appears twice"),
+    (`"xps"`, `"foam"`, "setups[1].ceiling[0].material must be softwood, plywood,"),
     ("46.5", `"NaN"`, "hive.depth_cm must be"),
     (`"days": 60`, `"days": -1`, "tally[1].days must be 0 to 366"),
     (`"outdoor_c": 12`, `"outdoor_c": 45`, "tally[0].outdoor_c must be -60"),
@@ -60,4 +66,79 @@ test "a mistake is refused, and its place is named" {
   )
 
   expect problem_with(part, replacement).contains(problem)
+}
+
+test "a plan needs a setup" {
+  (head, some(rest)) = sample.cut('[') else panic("the sample lists its setups")
+  (_, some(tail)) = rest.cut_text("\n  ]") else panic("that list ends on its own line")
+  expect problem_with(sample, "{head}[]{tail}") == "setups must have at least one setup"
+}
+
+test "a field that's left out has the default that README.md gives" {
+  plan = read(sample)
+  expect plan.colony == Colony {
+    bees: 15_000,
+    bee_mass_mg: 110.0,
+    resting_w_per_kg: 4.0,
+    max_w_per_kg: 20.0,
+    loosest_bees_per_cm3: 0.7,
+    tightest_bees_per_cm3: 2.0,
+    mantle_c: 10.0,
+    mantle_loss_w_per_m2k: 5.0,
+  }
+
+  expect plan.hive.wind_m_s == 1.0
+  expect plan.setups[0].top_vent_cm2 == 0.0
+  expect plan.tally[0].humidity_percent == 80.0
+}
+
+// Has each of these fields once, and leaves any one of them room to take its whole range.
+const roomy = """
+  \{
+    "colony": \{"bees": 200, "bee_mass_mg": 100, "resting_w_per_kg": 0.1, "max_w_per_kg": 200,
+      "loosest_bees_per_cm3": 0.1, "tightest_bees_per_cm3": 10,
+      "mantle_c": 10, "mantle_loss_w_per_m2k": 5},
+    "hive": \{"width_cm": 99, "depth_cm": 99, "height_cm": 99, "wind_m_s": 1,
+      "walls": \{"mm": 19, "w_per_mk": 1}},
+    "setups": [\{"entrance_cm2": 10, "top_vent_cm2": 1, "name": "only"}],
+    "tally": [\{"outdoor_c": 0, "humidity_percent": 50, "days": 1}]
+  }
+  """
+
+fn accepts(field: Str, value: F64) -> Bool {
+  key = "\"{field}\": "
+  (head, some(rest)) = roomy.cut_text(key) else panic("the plan has that field")
+  tail = rest[rest.find_in(ascii_set(",}")) else panic("the value ends")..]
+  _ = read("{head}{key}{value}{tail}") catch e {
+    expect e.path.ends_with(field)
+    return false
+  }
+
+  true
+}
+
+test "each field takes the range that README.md gives, and no more" {
+  (field, lowest, highest, step) = each(
+    ("bees", 100.0, 200_000.0, 1.0),
+    ("bee_mass_mg", 50.0, 300.0, 1e-4),
+    ("resting_w_per_kg", 0.1, 200.0, 1e-4),
+    ("max_w_per_kg", 0.1, 200.0, 1e-4),
+    ("loosest_bees_per_cm3", 0.1, 10.0, 1e-4),
+    ("tightest_bees_per_cm3", 0.1, 10.0, 1e-4),
+    ("mantle_c", 0.0, 20.0, 1e-4),
+    ("mantle_loss_w_per_m2k", 0.5, 30.0, 1e-4),
+    ("width_cm", 5.0, 200.0, 1e-4),
+    ("depth_cm", 5.0, 200.0, 1e-4),
+    ("height_cm", 5.0, 200.0, 1e-4),
+    ("wind_m_s", 0.0, 30.0, 1e-4),
+    ("mm", 0.1, 500.0, 1e-4),
+    ("w_per_mk", 0.005, 250.0, 1e-4),
+    ("entrance_cm2", 0.5, 2000.0, 1e-4),
+    ("top_vent_cm2", 0.0, 2000.0, 1e-4),
+    ("outdoor_c", -60.0, 30.0, 1e-4),
+    ("humidity_percent", 0.0, 100.0, 1e-4),
+  )
+
+  expect accepts(field, lowest) and accepts(field, highest)
+  expect not accepts(field, lowest - step) and not accepts(field, highest + step)
 }
