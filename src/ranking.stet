@@ -19,11 +19,11 @@ fn honey_g(season: Season) -> Int {
 }
 
 // These two say what the rules mean in terms of the days themselves, and not of any total.
-spec fn survives(season: Season) -> Bool {
+pub spec fn survives(season: Season) -> Bool {
   every spell in season.spells { spell.days == 0 or spell.day.cluster.state is not :beyond }
 }
 
-spec fn drips(season: Season) -> Bool {
+pub spec fn drips(season: Season) -> Bool {
   any spell in season.spells { spell.days > 0 and spell.day.ceiling.water_kg_s > 0.0 }
 }
 

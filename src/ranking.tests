@@ -1,27 +1,4 @@
-import ./cluster { Cluster, State }
-import ./day { Day }
-import ./season { DayCount, Spell }
-import ./surface { Uptake }
-
-const dry = 0.0
-const wet = 1e-15
-
-// The walls are always wet, which mustn't count against a setup.
-fn spell(days: DayCount, state: State, ceiling_kg_s: F64, heat_w: F64) -> Spell {
-  uptake = Uptake { surface_c: 0.0, heat_w: 0.0, water_kg_s: 1e-6 }
-  day = Day {
-    cluster: Cluster { state, bees_per_cm3: 2.0, heat_w },
-    inside_c: 0.0,
-    humidity: 0.0,
-    airflow_m3_s: 0.0,
-    ceiling: Uptake { ..uptake, water_kg_s: ceiling_kg_s },
-    walls: uptake,
-    floor: uptake,
-    fog_kg_s: 0.0,
-  }
-
-  Spell { outdoor_c: 0.0, days, day }
-}
+import ./samples { dry, spell, wet }
 
 fn ranked_names(seasons: [Season]) -> Text { rank(seasons).map(season => season.name).join(", ") }
 

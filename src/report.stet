@@ -47,6 +47,9 @@ fn advice(best: Season) -> Text {
 }
 
 fn verdict(season: Season) -> Str {
+  claim result.starts_with("not survivable") == not ranking.survives(season)
+  claim result.ends_with("drips") == ranking.drips(season)
+
   match (is_survivable(season), is_dripping(season)) {
     (true, false) => "dry ceiling"
     (true, true) => "drips"

@@ -1,7 +1,9 @@
-// A colony, a hive and some setups, for the tests of several modules.
-import ./cluster { Colony }
-import ./day { Wintering }
+// A colony, a hive, some setups and made-up days, for the tests of several modules.
+import ./cluster { Cluster, Colony, State }
+import ./day { Day, Wintering }
 import ./hive { Hive, Layer, Setup }
+import ./season { DayCount, Spell }
+import ./surface { Uptake }
 
 const foam = Layer { mm: 50.0, material: :xps }
 
@@ -19,4 +21,24 @@ pub const two_deeps = Hive {
 
 pub fn wintering_with(setup: Setup) -> Wintering {
   Wintering { colony: Colony { bees: 15_000 }, hive: two_deeps, setup }
+}
+
+pub const dry = 0.0
+pub const wet = 1e-15
+
+// The walls are always wet, which mustn't count against a setup.
+pub fn spell(days: DayCount, state: State, ceiling_kg_s: F64, heat_w: F64) -> Spell {
+  uptake = Uptake { surface_c: 0.0, heat_w: 0.0, water_kg_s: 1e-6 }
+  day = Day {
+    cluster: Cluster { state, bees_per_cm3: 2.0, heat_w },
+    inside_c: 0.0,
+    humidity: 0.0,
+    airflow_m3_s: 0.0,
+    ceiling: Uptake { ..uptake, water_kg_s: ceiling_kg_s },
+    walls: uptake,
+    floor: uptake,
+    fog_kg_s: 0.0,
+  }
+
+  Spell { outdoor_c: 0.0, days, day }
 }
