@@ -70,7 +70,41 @@ fn Colony.loose_packing(self, share: F64) -> F64 {
   balanced.clamp(@loosest_bees_per_cm3, @tightest_bees_per_cm3)
 }
 
+// The claims work out these two from the keeper's figures, and not by the code above, so that a
+// slip there can't change them too. They're compared exactly, so the order of operations matters.
+spec fn watts_at(colony: Colony, w_per_kg: F64) -> F64 {
+  w_per_kg * (F64(colony.bees) * colony.bee_mass_mg / 1e6)
+}
+
+spec fn watts_to_stay_warm(colony: Colony, air_c: F64) -> F64 {
+  radius = (F64(colony.bees) / colony.tightest_bees_per_cm3 * 3.0 / (4.0 * pi)).cbrt() / 100.0
+  colony.mantle_loss_w_per_m2k * 4.0 * pi * radius * radius * (colony.mantle_c - air_c)
+    / honey.warming_share
+}
+
+// What each state means for the bees' heat and packing, in air of this temperature.
+pub spec fn Cluster.is_true_to_state(self, colony: Colony, air_c: F64) -> Bool {
+  needed = watts_to_stay_warm(colony, air_c)
+  resting = watts_at(colony, colony.resting_w_per_kg)
+  most = watts_at(colony, colony.max_w_per_kg)
+  limit = colony.tightest_bees_per_cm3
+  match @state {
+    :loose => needed <= resting
+      and @heat_w == resting
+      and colony.loosest_bees_per_cm3 <= @bees_per_cm3 <= limit
+    :tight => resting < needed <= most and @heat_w == needed and @bees_per_cm3 == limit
+    :beyond => not (needed <= most) and @heat_w == most and @bees_per_cm3 == limit
+  }
+}
+
+// The bees make all the heat that they need, and it's no more than they can keep up.
+pub spec fn Cluster.keeps_warm(self, colony: Colony, air_c: F64) -> Bool {
+  watts_to_stay_warm(colony, air_c) <= @heat_w <= watts_at(colony, colony.max_w_per_kg)
+}
+
 pub fn Colony.cluster_in(self, air_c: F64) -> Cluster {
+  claim result.is_true_to_state(self, air_c)
+  claim result.keeps_warm(self, air_c) == (result.state is not :beyond)
   claim result.bees_per_cm3 <= @tightest_bees_per_cm3
   claim @resting_heat_w() <= result.heat_w <= @max_heat_w()
   claim if result.heat_w > @resting_heat_w() { result.bees_per_cm3 == @tightest_bees_per_cm3 }

@@ -94,6 +94,8 @@ fn Wintering.fanned_airflow_m3_s(self, weather: Weather) -> F64 {
 }
 
 pub fn Wintering.solve(self, weather: Weather) -> Day {
+  claim result.cluster.is_true_to_state(@colony, result.inside_c)
+  claim result.cluster.keeps_warm(@colony, result.inside_c) == (result.cluster.state is not :beyond)
   claim result.cluster.bees_per_cm3 <= @colony.tightest_bees_per_cm3
   claim @colony.resting_heat_w() <= result.cluster.heat_w <= @colony.max_heat_w()
   claim if result.cluster.heat_w > @colony.resting_heat_w() {
