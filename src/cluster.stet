@@ -49,6 +49,11 @@ pub fn Colony.radius_m(self, bees_per_cm3: F64) -> F64 {
 // Keeps the ball from spreading beyond the hive. Returns none if even the tightest ball won't fit.
 pub fn Colony.confined_to(self, room_cm3: F64) -> Colony? {
   claim if result is some(confined) { confined.tightest_bees_per_cm3 == @tightest_bees_per_cm3 }
+  claim (result is none) == (F64(@bees) / room_cm3 > @tightest_bees_per_cm3)
+  claim if result is some(confined) {
+    loosest_bees_per_cm3 = max(@loosest_bees_per_cm3, F64(@bees) / room_cm3)
+    identical(confined, Colony { ..self, loosest_bees_per_cm3 })
+  }
 
   filling = F64(@bees) / room_cm3
   if filling > @tightest_bees_per_cm3 { return none }

@@ -35,7 +35,15 @@ pub fn describe_mistake(mistake: json.Error, source: [u8]) -> Text {
 
 // Solves each setup's season, and returns them best first.
 pub fn Plan.compare(self) -> List<Season> {
+  // Each setup is there once, with its own season, and nothing else is.
   claim result.size == @setups.size
+  claim every setup in @setups { result.count(solved => solved.name == setup.name) == 1 }
+  claim @colony.confined_to(@hive.volume_cm3()) is some(bees) and every setup in @setups {
+    any solved in result {
+      solved.is_of(Wintering { colony: bees, hive: @hive, setup }, @tally)
+    }
+  }
+
   claim ranking.keeps_drips_below_dry(result)
   claim ranking.keeps_survivors_on_top(result)
   claim every solved in result {
@@ -49,7 +57,32 @@ pub fn Plan.compare(self) -> List<Season> {
     }
   }
 
+  // Each day's state follows from the keeper's own figures.
+  claim every solved in result {
+    every spell in solved.spells {
+      spell.day.cluster.is_true_to_state(@colony, spell.day.inside_c)
+    }
+  }
+
+  // A setup is survivable just when the bees keep warm, within their maximum, on every day.
+  claim every solved in result {
+    ranking.survives(solved) == every spell in solved.spells {
+      spell.days == 0 or spell.day.cluster.keeps_warm(@colony, spell.day.inside_c)
+    }
+  }
+
+  // The ball never takes more than the hive's volume.
+  claim every solved in result {
+    room_cm3 = @hive.width_cm * @hive.depth_cm * @hive.height_cm
+    every spell in solved.spells {
+      spell.day.cluster.bees_per_cm3 >= F64(@colony.bees) / room_cm3
+    }
+  }
+
   colony = @colony.confined_to(@hive.volume_cm3()) else panic("a plan's bees fit in its hive")
   seasons = @setups.map(setup => season.solve(Wintering { colony, hive: @hive, setup }, @tally))
+  prove seasons.all_distinct(solved => solved.name)
+  prove every i, setup in @setups { seasons[i].name == setup.name }
+  prove every setup in @setups { seasons.count(solved => solved.name == setup.name) == 1 }
   ranking.rank(seasons)
 }

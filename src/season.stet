@@ -24,7 +24,21 @@ pub data Spell { outdoor_c: F64, days: DayCount, day: Day }
 
 pub data Season { name: Text, spells: List<Spell> }
 
+// The season has this setup's name, and a spell for each row of the tally, which is that row's
+// weather solved with this setup.
+pub spec fn Season.is_of(self, wintering: Wintering, tally: [TallyRow]) -> Bool {
+  @name == wintering.setup.name and @spells.size == tally.size and every i, row in tally {
+    weather = Weather { outdoor_c: row.outdoor_c, humidity_percent: row.humidity_percent }
+    @spells[i].days == row.days
+      and @spells[i].outdoor_c == row.outdoor_c
+      and wintering.solve(weather) returns _
+      and identical(@spells[i].day, wintering.solve(weather))
+  }
+}
+
 pub fn solve(wintering: Wintering, tally: [TallyRow]) -> Season {
+  claim result.is_of(wintering, tally)
+
   // Every day of the tally is counted once.
   claim result.days_in(:loose) + result.days_in(:tight) + result.days_in(:beyond)
     == tally.sum(row => row.days)
@@ -36,6 +50,10 @@ pub fn solve(wintering: Wintering, tally: [TallyRow]) -> Season {
   // The cluster never packs tighter than the limit.
   claim every spell in result.spells {
     spell.day.cluster.bees_per_cm3 <= wintering.colony.tightest_bees_per_cm3
+  }
+
+  claim every spell in result.spells {
+    spell.day.cluster.is_true_to_state(wintering.colony, spell.day.inside_c)
   }
 
   spells = tally.map(row => {
