@@ -44,6 +44,8 @@ pub fn Plan.compare(self) -> List<Season> {
     }
   }
 
+  claim ranking.is_best_first(result)
+  claim ranking.keeps_ties_in_order(result, @setups.map(setup => setup.name))
   claim ranking.keeps_drips_below_dry(result)
   claim ranking.keeps_survivors_on_top(result)
   claim every solved in result {
@@ -84,5 +86,14 @@ pub fn Plan.compare(self) -> List<Season> {
   prove seasons.all_distinct(solved => solved.name)
   prove every i, setup in @setups { seasons[i].name == setup.name }
   prove every setup in @setups { seasons.count(solved => solved.name == setup.name) == 1 }
+
+  // Confining the colony changes no figure that a day's state depends on. The prover can find this
+  // by itself, but slowly.
+  prove every solved in seasons {
+    every spell in solved.spells {
+      spell.day.cluster.is_true_to_state(@colony, spell.day.inside_c)
+    }
+  }
+
   ranking.rank(seasons)
 }

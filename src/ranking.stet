@@ -15,16 +15,27 @@ pub fn is_dripping(season: Season) -> Bool {
 
 // Setups are compared to the gram, so that rounding in the solver doesn't decide a tie.
 fn honey_g(season: Season) -> Int {
+  claim result == grams_burned(season)
+
   (season.honey_kg() * 1000.0).round().to_int() else panic("a season's honey is a finite amount")
 }
 
-// These two say what the rules mean in terms of the days themselves, and not of any total.
+// These four say what the rules mean in terms of the days themselves, and not of any total.
 pub spec fn survives(season: Season) -> Bool {
   every spell in season.spells { spell.days == 0 or spell.day.cluster.state is not :beyond }
 }
 
 pub spec fn drips(season: Season) -> Bool {
   any spell in season.spells { spell.days > 0 and spell.day.ceiling.water_kg_s > 0.0 }
+}
+
+spec fn deadly_days(season: Season) -> Int {
+  season.spells.sum(spell => if spell.day.cluster.state is :beyond { spell.days } else { 0 })
+}
+
+spec fn grams_burned(season: Season) -> Int {
+  kg = season.spells.sum(spell => spell.day.cluster.heat_w / 12.7e6 * 86_400.0 * F64(spell.days))
+  (kg * 1000.0).round().to_int() else 0
 }
 
 // A setup that drips is never above a survivable one that stays dry.
@@ -43,10 +54,39 @@ pub spec fn keeps_survivors_on_top(ranked: [Season]) -> Bool {
   }
 }
 
+// Fewer days beyond capacity come first, then a dry ceiling, and then less honey.
+pub spec fn is_no_worse(a: Season, b: Season) -> Bool {
+  if deadly_days(a) != deadly_days(b) { return deadly_days(a) < deadly_days(b) }
+  if drips(a) != drips(b) { return drips(b) }
+  grams_burned(a) <= grams_burned(b)
+}
+
+pub spec fn is_best_first(ranked: [Season]) -> Bool {
+  every below in 0..ranked.size {
+    every above in 0..below { is_no_worse(ranked[above], ranked[below]) }
+  }
+}
+
+// Setups that tie are in the order that their names have in `names`.
+pub spec fn keeps_ties_in_order(ranked: [Season], names: [Text]) -> Bool {
+  every below in 0..ranked.size {
+    every above in 0..below {
+      if is_no_worse(ranked[below], ranked[above]) {
+        any later in 0..names.size {
+          names[later] == ranked[below].name
+            and any earlier in 0..later { names[earlier] == ranked[above].name }
+        }
+      }
+    }
+  }
+}
+
 pub fn rank(seasons: [Season]) -> List<Season> {
   claim is_permutation(result, seasons)
   claim keeps_drips_below_dry(result)
   claim keeps_survivors_on_top(result)
+  claim is_best_first(result)
+  claim keeps_ties_in_order(result, seasons.map(season => season.name))
 
   // Among survivable setups that are both dry or both dripping, less honey is better.
   claim every below in 0..result.size {
