@@ -43,6 +43,63 @@ test "heat and water balance in ordinary hives" {
   for degrees in -60..=30 by 3 { expect_balanced(wintering_with(setup), at(F64(degrees))) }
 }
 
+// The audit above would pass if a flow were wrong and the rest balanced around it. So each is also
+// checked against its own law, written out here with none of the solver's helpers or constants.
+fn plain_saturation(celsius: F64) -> F64 {
+  (slope, offset) = if celsius < 0.0 { (22.46, 272.62) } else { (17.62, 243.12) }
+  0.622 / (101_325.0 / 611.2 * (-slope * celsius / (offset + celsius)).exp() - 1.0)
+}
+
+fn plain_draft_m3_s(hive: Hive, setup: Setup, inside_c: F64, outdoor_c: F64) -> F64 {
+  lift = 9.81 * (inside_c - outdoor_c) / (inside_c + 273.15)
+  wind = hive.wind_m_s
+  exchange_cm2_m_s = setup.entrance_cm2 * (0.0004 * lift + 0.000625 * wind * wind).sqrt()
+  if setup.top_vent_cm2 == 0.0 { return exchange_cm2_m_s / 1e4 }
+
+  opening_cm2 = 1.0 / (setup.entrance_cm2.powi(-2) + setup.top_vent_cm2.powi(-2)).sqrt()
+  speed = (0.02 * hive.height_cm * lift + 0.3 * wind * wind).sqrt()
+  (0.6 * opening_cm2 * speed + exchange_cm2_m_s) / 1e4
+}
+
+fn expect_lawful(wintering: Wintering, weather: Weather) {
+  day = wintering.solve(weather)
+  hive = wintering.hive
+  draft = plain_draft_m3_s(hive, wintering.setup, day.inside_c, weather.outdoor_c)
+  if day.inside_c < 35.0 {
+    expect day.airflow_m3_s.is_near(draft, draft * 1e-9)
+  } else {
+    expect day.airflow_m3_s >= draft * (1.0 - 1e-9)
+  }
+
+  if day.fog_kg_s > 0.0 {
+    expect day.humidity.is_near(plain_saturation(day.inside_c), 1e-12)
+  }
+
+  lid_m2 = hive.width_cm * hive.depth_cm / 1e4
+  walls_m2 = (hive.width_cm + hive.depth_cm) * hive.height_cm / 5e3
+  for (uptake, w_per_k) in [
+    (day.ceiling, 5.0 * lid_m2),
+    (day.walls, 2.5 * walls_m2),
+    (day.floor, 0.7 * lid_m2),
+  ] {
+    expect uptake.heat_w.is_near(w_per_k * (day.inside_c - uptake.surface_c), 1e-9)
+    excess = max(day.humidity - plain_saturation(uptake.surface_c), 0.0)
+    expect uptake.water_kg_s.is_near(w_per_k / 1005.0 * excess, 1e-15)
+  }
+}
+
+test "the draft and each surface follow their laws in any hive" (
+  wintering: Wintering,
+  weather: Weather,
+) {
+  expect_lawful(wintering, weather)
+}
+
+test "the draft and each surface follow their laws in ordinary hives" {
+  setup = Setup { ..each(bare, foam_lid, foam_walls, foam_box), top_vent_cm2: each(0.0, 5.0) }
+  for degrees in -60..=30 by 3 { expect_lawful(wintering_with(setup), at(F64(degrees))) }
+}
+
 // These figures come from a separate calculation, by plain bisection.
 test "a bare hive at ten below" {
   day = wintering_with(bare).solve(at(-10.0))
