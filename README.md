@@ -41,7 +41,8 @@ survivable if it has no such day. Survivable setups come first, those with a dry
 those that drip, and then by honey. "Packed" is the share of the packing limit.
 
 It exits with 1 for a mistake in the plan, 2 for a wrong command line or a file that can't be read,
-and 3 if it can't write the report. Give `-` as the plan to read standard input.
+and 3 if it can't write the report. A closed pipe, as with `| head`, ends it quietly with 141. Give
+`-` as the plan to read standard input.
 
 ## The plan
 Copy [examples/backyard.json](examples/backyard.json) and change it. A field with a default can be

@@ -1,8 +1,14 @@
 // These tests run the real main on a simulated machine.
-import server/scenarios { CommandResult, run_command }
+import server/scenarios { CommandResult, run_command, start_command }
 
 const backyard: [u8] = embed "../examples/backyard.json"
 const backyard_report: [u8] = embed "../examples/backyard.txt"
+
+// This plan gives every field, none at its default, and uses every material. It has a fanned day, a
+// row that never came and a tie for the coldest day. Its figures were checked against a separate
+// calculation, by plain bisection.
+const own_figures: [u8] = embed "../test/golden/own_figures.json"
+const own_figures_report: [u8] = embed "../test/golden/own_figures.txt"
 
 fn with_tool(scene: fn()) {
   scenarios.run(main, autostart: false, files: [("plan.json", backyard.utf8_lossy())], scene)
@@ -20,6 +26,13 @@ fn refusal(message: Str) -> CommandResult {
 test "the example gives its report" with scenarios {
   with_tool(() => {
     expect run_command("plan.json") == CommandResult { stdout: backyard_report.utf8_lossy() }
+  })
+}
+
+test "every figure that the keeper gives reaches the report" with scenarios {
+  with_tool(() => {
+    expect run_command("- --days", input: own_figures)
+      == CommandResult { stdout: own_figures_report.utf8_lossy() }
   })
 }
 
@@ -54,6 +67,17 @@ test "a missing file or operand exits with 2" with scenarios {
     expect run_command("x")
       == CommandResult { exit_code: 2, stderr: "huddle: \"x\": no such file or folder\n" }
     expect run_command("").exit_code == 2
+  })
+}
+
+test "a closed pipe ends it quietly with 141" with scenarios {
+  with_tool(() => {
+    tool = start_command("-")
+    tool.close_output()
+    tool.type_text(backyard.utf8_lossy())
+    tool.close_input()
+    expect tool.wait_for_exit(1s) == 141
+    expect tool.stderr() == ""
   })
 }
 

@@ -1,4 +1,8 @@
+import ./day { OutdoorTemperature, Percent }
+import ./hive { Hive, Setup }
+import ./plan { Plan }
 import ./samples { dry, spell, wet }
+import ./season { TallyRow }
 
 const colony = Colony { bees: 15_000 }
 
@@ -55,4 +59,54 @@ test "a trace of water isn't shown as none" {
 test "a temperature just below zero has no minus sign" {
   expect degrees(-0.04) == "0.0"
   expect degrees(-0.06) == "-0.1"
+}
+
+type Days = Int where 1 <= it <= 120
+
+// The claims end at the comparison, so this reads the rules back from what's printed of it.
+test "the printed report keeps the rules for any plan" (
+  bees: Colony,
+  hive: Hive,
+  wraps: [Setup; 3],
+  weather: [(OutdoorTemperature, Percent, Days); 3],
+) {
+  if bees.confined_to(hive.volume_cm3()) is none { return }  // Such a plan is refused.
+  setups = List.filled_by(3, i => Setup { ..wraps[i], name: "s{i}" })
+  tally = weather.map(((outdoor_c, humidity_percent, days)) => TallyRow {
+    outdoor_c,
+    humidity_percent,
+    days,
+  })
+
+  ranked = Plan { colony: bees, hive, setups, tally }.compare()
+  report = "{summary(bees, ranked)}{every_day(bees, ranked)}"
+  expect not report.contains("NaN") and not report.contains("Infinity")
+
+  lines = lines_of(report)
+  var has_dripped = false, has_killed = false
+  for line in lines[3..6] {
+    days = line.words().list()[3..6].map(cell => cell.to_int() else panic("days are whole"))
+    expect days.sum() == tally.sum(row => row.days)
+
+    kills = line.contains("not survivable")
+    expect kills == (days[2] > 0)
+    expect kills or not has_killed
+    expect not (has_dripped and line.ends_with("dry ceiling"))
+    has_killed = kills
+    has_dripped = has_dripped or line.ends_with("drips")
+  }
+
+  expect lines[0].starts_with("No setup") == lines[3].contains("not survivable")
+
+  // A radius is rounded to the millimetre.
+  least_radius_cm = (F64(bees.bees) / bees.tightest_bees_per_cm3 / 4.18879021).cbrt() - 0.05
+  var day_lines = 0
+  for line in lines {
+    [_, _, "loose" | "tight" | "beyond", radius_cm, packed, ..] = line.words().list() else continue
+    expect radius_cm.to_float() is some(radius) and radius >= least_radius_cm
+    expect packed.trim_suffix("%").to_int() is some(percent) and percent <= 100
+    day_lines += 1
+  }
+
+  expect day_lines == 9
 }

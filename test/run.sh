@@ -1,5 +1,5 @@
 #!/bin/sh
-# Runs the built program, $PROGRAM, on the example plan and on a wrong one.
+# Runs the built program, $PROGRAM, on the example plan, on a wrong one and with a full disk.
 set -eu
 examples=$(dirname "$0")/../examples
 
@@ -11,3 +11,11 @@ sed 's/15000/1/' "$examples/backyard.json" | "$PROGRAM" - > out 2> err || code=$
 test "$code" = 1
 test ! -s out
 grep -qF 'colony.bees must be' err
+
+# Not every system has this device, on which every write fails.
+if [ -c /dev/full ]; then
+  code=0
+  "$PROGRAM" "$examples/backyard.json" > /dev/full 2> err || code=$?
+  test "$code" = 3
+  grep -qF 'the output is incomplete' err
+fi
