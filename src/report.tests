@@ -53,6 +53,8 @@ test "of the rows that tie for the coldest day, the first that came is shown" {
 
 test "a trace of water isn't shown as none" {
   expect water_amount(1e-9, 2) == "<0.01"
+  expect water_amount(0.0099, 2) == "<0.01"
+  expect water_amount(0.0101, 2) == "0.01"
   expect water_amount(0.014, 2) == "0.01"
 }
 
