@@ -89,14 +89,35 @@ against a real hive. Use it to compare setups, and not to decide how little hone
 
 ## What's proved, and what's tested
 Proved of the comparison, for every plan:
+- Each setup is there once, with its own season: every row of the tally, solved for that setup.
 - Each setup's loose, tight and beyond-capacity days add up to the days in the tally.
-- The cluster never has more bees to the cubic centimetre than the limit.
+- The cluster never has more bees to the cubic centimetre than the limit, or so few that it would
+  take more than the hive's volume.
+- A day's state follows from the keeper's bee figures and the hive's temperature. On a loose day,
+  resting heat is enough, and is all that the bees make. On a tight day, they're packed to the limit
+  and make just the heat that they need, which is above resting and within their maximum. On a day
+  beyond their capacity, they're packed to the limit and make their maximum, which isn't enough.
+- A setup is survivable just when the bees can make the heat that they need on every day.
 - A setup that drips from the ceiling is never ranked above a survivable one whose ceiling stays dry.
 - A setup that isn't survivable is never ranked above one that is.
+- The order is by fewest days beyond capacity, then a dry ceiling, then least honey to the gram.
+  Setups that tie keep the plan's order.
 
-Also proved, of a single day: the bees' heat is between their resting heat and their maximum, and is
-above resting only when they're packed to the limit. Turning W/kg into those two figures is tested.
+Also proved: a setup's verdict says "not survivable" just when it has a day beyond capacity, and
+"drips" just when it has a day with water on the ceiling.
 
-Only tested: the physics, which decides each day's state, radius, honey and wet surfaces. That
-includes an audit of heat and water in generated hives. Reading the plan and printing the report are
-only tested too. The plan's ranges are checked as it's read.
+The proofs start from a plan that has been read, and apart from the verdict's words they stop before
+the report. They take the hive's temperature and the water on its ceiling as the solver finds them.
+They show that the code keeps to the model's formulas for the heat needed and the honey burned, and
+not that real bees do. They cover runs that finish, and don't rule out a crash.
+
+Only tested:
+- **The physics** that finds the hive's temperature, airflow and wet surfaces, a loose ball's exact
+  packing, the radius, and the share of heat that evaporation takes. In generated hives, all the heat
+  and water must be accounted for, and the draft and each surface must follow their own laws.
+- **Reading the plan,** with each range, default and material.
+- **Printing the report,** including the advice, the days shown for each state, the condensation
+  totals and the choice of the coldest day. Two whole reports are compared with saved ones, and the
+  spec's three rules are read back from the reports of generated plans.
+
+Checked at run time: the plan's ranges, and that the bees fit in the hive, as the plan is read.
