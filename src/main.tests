@@ -62,6 +62,13 @@ test "a mistake in the plan is reported with its line, and nothing is compared" 
   })
 }
 
+test "a name that would print like another setup's is refused" with scenarios {
+  with_tool(() => {
+    expect run_changed(`"foam box"`, `"bare "`)
+      == refusal("line 7: setups can't have two names that look the same")
+  })
+}
+
 test "a missing file or operand exits with 2" with scenarios {
   with_tool(() => {
     expect run_command("x")
