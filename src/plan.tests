@@ -68,6 +68,78 @@ test "a mistake is refused, and its place is named" {
   expect problem_with(part, replacement).contains(problem)
 }
 
+table Letter | whole: Str | in_parts: Str {
+  e          | "e"        | "e"
+  capital_e  | "E"        | "E"
+  e_acute    | "\u{e9}"   | "e\u{301}"
+  hangul_han | "\u{d55c}" | "\u{1112}\u{1161}\u{11ab}"
+}
+
+table Gap     | typed: Str {
+  space       | " "
+  two_spaces  | "  "
+  no_break    | "\u{a0}"
+  ideographic | "\u{3000}"
+}
+
+table Unseen       | typed: Str {
+  nothing          | ""
+  zero_width_space | "\u{200b}"
+  joiner           | "\u{200d}"
+  soft_hyphen      | "\u{ad}"
+  hangul_filler    | "\u{3164}"
+}
+
+type Place = Int where 0 <= it <= 5
+
+// How a name of two words was typed or pasted. None of this changes how it reads.
+data Typing {
+  start: Gap?,
+  gap: Gap,
+  end: Gap?,
+  is_in_parts: Bool,
+  unseen: Unseen,
+  unseen_at: Place,
+}
+
+fn Typing.name_of(self, words: [Letter; 2]) -> Text {
+  spelled = words.map(letter => if @is_in_parts { letter.in_parts } else { letter.whole })
+  var parts: List<Str> = [
+    @start?.typed else "",
+    spelled[0],
+    @gap.typed,
+    spelled[1],
+    @end?.typed else "",
+  ]
+  parts.insert(@unseen_at, @unseen.typed)
+  parts.join("")
+}
+
+fn accepts_names(first: Str, second: Str) -> Bool {
+  _ = read(sample.replace("wrap", first).replace("lid", second)) catch e {
+    expect e.path == "setups"
+    return false
+  }
+
+  true
+}
+
+test "two names are accepted just when they read differently, however they were typed" (
+  words: [Letter; 2],
+  other_words: [Letter; 2],
+  typing: Typing,
+  other_typing: Typing,
+) {
+  name = typing.name_of(words)
+  expect not accepts_names(name, other_typing.name_of(words))
+  expect accepts_names(name, other_typing.name_of(other_words)) == (words != other_words)
+}
+
+test "a name with nothing to see is blank" {
+  name = "{each(Unseen.all).typed}{each("", " ")}{each(Unseen.all).typed}"
+  expect problem_with("lid", name) == "setups[1].name can't be blank"
+}
+
 test "a plan needs a setup" {
   (head, some(rest)) = sample.cut('[') else panic("the sample lists its setups")
   (_, some(tail)) = rest.cut_text("\n  ]") else panic("that list ends on its own line")
