@@ -29,3 +29,5 @@
 - The hive's humidity is shown against ice below freezing. At 100%, the extra water counts as the
   floor's.
 - A field that isn't known, or is given twice, is refused.
+- Two names are the same if they differ only in spacing, in hidden characters or in how an accent was
+  typed. Capitals count, and so do letters of different alphabets that happen to look alike.

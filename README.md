@@ -62,7 +62,7 @@ left out.
 | | `walls` | a layer | | |
 | | `ceiling`, `floor` | a layer each | | as the walls |
 | | `wind_m_s` | wind at the hive | 0 to 30 | 1 |
-| each of `setups` | `name` | different for each | | |
+| each of `setups` | `name` | visibly different for each | | |
 | | `entrance_cm2` | the bottom opening | 0.5 to 2,000 | |
 | | `top_vent_cm2` | the top opening | 0 to 2,000 | 0 |
 | | `ceiling`, `walls`, `floor` | lists of layers added to the hive's | | none |

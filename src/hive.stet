@@ -1,5 +1,6 @@
 // The keeper's hive, and the wraps and vents that may be put on it.
 import json { Json }
+import unicode
 import ./air
 import ./surface { Panel, Surface }
 
@@ -11,8 +12,19 @@ type VentArea = F64 where 0.0 <= it <= 2000.0
 type Wind = F64 where 0.0 <= it <= 30.0
 
 type Name = Text
-  where not it.is_blank(), "can't be blank",
+  where not as_seen(it).is_empty(), "can't be blank",
     not it.chars.any(c => c.is_unsafe_to_print()), "can't have a control character"
+
+// What a reader can make out of a name, which is the same whatever its spacing, its hidden
+// characters and the way that its accents were typed. Unlike `unicode.name_key`, it keeps capitals.
+pub fn as_seen(name: Str) -> Text {
+  var visible = ""
+  for c in name.chars {
+    if not unicode.is_default_ignorable(c) { visible.push_char(c) }
+  }
+
+  unicode.nfc(unicode.words(visible).join(" "))
+}
 
 pub table Material | w_per_mk: F64 {
   softwood         | 0.12

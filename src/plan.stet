@@ -9,7 +9,9 @@ import ./season { Season, TallyRow }
 
 type Setups = List<Setup>
   where not it.is_empty(), "must have at least one setup",
-    Set.of(it.map(setup => setup.name)).size == it.size, "can't use a name twice"
+    Set.of(it.map(setup => setup.name)).size == it.size, "can't use a name twice",
+    Set.of(it.map(setup => hive.as_seen(setup.name))).size == it.size,
+    "can't have two names that look the same"
 
 type Tally = List<TallyRow> where is_one_season(it), "must add up to between 1 and 366 days"
 
