@@ -106,3 +106,20 @@ test "--days adds each setup's days, warmest first, without those that never cam
     expect lines.size == 3  // The bare hive ranks last, so nothing follows.
   })
 }
+
+test "a hive that's swept by outdoor air shows the outdoor humidity" with scenarios {
+  with_tool(() => {
+    gale = """
+      \{
+        "colony": \{"bees": 15000},
+        "hive": \{"width_cm": 37, "depth_cm": 46.5, "height_cm": 48, "wind_m_s": 30,
+          "walls": \{"mm": 19, "material": "softwood"}},
+        "setups": [\{"name": "open", "entrance_cm2": 2000, "top_vent_cm2": 2000}],
+        "tally": [\{"outdoor_c": 20, "days": 1, "humidity_percent": 50}]
+      }
+      """
+
+    lines = run_command("-", input: gale).stdout.lines()
+    expect lines[lines.size - 1].words().list()[4..6] == ["20.0", "50%"]
+  })
+}
