@@ -63,6 +63,21 @@ test "a temperature just below zero has no minus sign" {
   expect degrees(-0.06) == "-0.1"
 }
 
+type HiveTemperature = F64 where -60.0 <= it <= 35.0
+type WholePercent = Int where 0 <= it <= 100
+
+// Makes up air of a known relative humidity, with none of the code's helpers.
+test "the humidity shown is the vapour's share of its saturation pressure, over ice below zero" (
+  inside_c: HiveTemperature,
+  percent: WholePercent,
+) {
+  (slope, offset) = if inside_c < 0.0 { (22.46, 272.62) } else { (17.62, 243.12) }
+  vapour_pa = F64(percent) * 6.112 * (slope * inside_c / (offset + inside_c)).exp()
+  humidity = 0.622 / (101_325.0 / vapour_pa - 1.0)
+  day = Day { ..spell(1, :tight, dry, 10.0).day, inside_c, humidity }
+  expect day_cells(colony, day)[4] == "{percent}%"
+}
+
 type Days = Int where 1 <= it <= 120
 
 // The claims end at the comparison, so this reads the rules back from what's printed of it.
