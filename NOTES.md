@@ -26,8 +26,8 @@
 - Bees that can't fit in the hive at the packing limit are refused, and a loose ball never takes more
   than the hive's volume. Only volume is compared, so the ball may be wider than the box.
 - Bees fan to keep the hive from passing 35 °C, which costs them no honey.
-- The hive's humidity is shown against ice below freezing. At 100%, the extra water counts as the
-  floor's.
+- The hive's humidity is relative humidity, shown against ice below freezing. At 100%, the extra water
+  counts as the floor's.
 - A field that isn't known, or is given twice, is refused.
 - Two names are the same if they differ only in spacing, in hidden characters or in how an accent was
   typed. Capitals count, and so do letters of different alphabets that happen to look alike.

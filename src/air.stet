@@ -19,9 +19,19 @@ fn humidity_of(vapour_pa: F64) -> F64 {
   vapour_to_air_weight * vapour_pa / (pressure_pa - vapour_pa)
 }
 
+fn vapour_pa_of(humidity: F64) -> F64 { pressure_pa * humidity / (vapour_to_air_weight + humidity) }
+
+fn saturation_pa(celsius: F64) -> F64 {
+  if celsius < 0.0 { over_ice_pa(celsius) } else { over_water_pa(celsius) }
+}
+
 // The humidity above which dew forms, or below freezing, frost.
-pub fn saturation(celsius: F64) -> F64 {
-  humidity_of(if celsius < 0.0 { over_ice_pa(celsius) } else { over_water_pa(celsius) })
+pub fn saturation(celsius: F64) -> F64 { humidity_of(saturation_pa(celsius)) }
+
+// Relative humidity, which is a share of the vapour's pressure at saturation, and not of its
+// weight.
+pub fn relative_percent(celsius: F64, humidity: F64) -> F64 {
+  vapour_pa_of(humidity) / saturation_pa(celsius) * 100.0
 }
 
 // A weather report gives relative humidity over liquid water, even below freezing.

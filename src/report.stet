@@ -129,7 +129,7 @@ fn day_cells(colony: Colony, day: Day) -> List<Text> {
     (colony.radius_m(packing) * 100.0).to_fixed(1),
     "{(packing / colony.tightest_bees_per_cm3 * 100.0).to_fixed(0)}%",
     degrees(day.inside_c),
-    "{(day.humidity / air.saturation(day.inside_c) * 100.0).to_fixed(0)}%",
+    "{air.relative_percent(day.inside_c, day.humidity).to_fixed(0)}%",
     (day.airflow_m3_s * 60_000.0).to_fixed(1),
     day.cluster.heat_w.to_fixed(1),
     grams_a_day(honey.kg_per_second(day.cluster.heat_w)).to_fixed(0),
