@@ -2,9 +2,22 @@
 
 ## Open questions about the spec
 - **What is "survivable"?** Here, no day of the tally is beyond the bees' capacity. The spec has no
-  input for honey stores, so starving isn't judged: the keeper compares the honey with the stores.
+  input for honey stores, so starving isn't judged: a setup that burns 74 kg can be "Best", and the
+  keeper has to compare that with the stores. Should a plan give them?
 - **How much water is a drip?** Here, any at all on the ceiling, on any day. Frost counts, since it
-  thaws onto the bees. Wet walls or a wet floor still count as "stays dry".
+  thaws onto the bees. Wet walls or a wet floor still count as "stays dry". So one very cold day
+  can reorder a season. The alternative is to ignore a trace, and the owner would have to say how much.
+- **Should a setup that drips a little beat one that drips a lot?** Here, only honey decides between
+  them. Take the example's "foam lid" and "foam walls", and add one day at -30 °C. "Best" moves from
+  the lid (6 g on the ceiling, on that day) to the walls (3.17 kg, over every day), which burn 1.4 kg
+  less honey. The alternative is to put less ceiling water ahead of less honey.
+- **What if the ball is wider than the box?** Here, only volumes are compared, with no warning. In an
+  18 cm nucleus box, 15,000 bees are shown as a ball 24 cm across. A real cluster would flatten and
+  lose more heat, so the honey is too low: its surface is a few percent more there, and about double
+  in a 5 cm observation hive. The alternatives are to warn, to refuse, or to flatten the ball.
+- **Should very cold air be taken as dry enough not to freeze out by itself?** Here, no. Below about
+  -23 °C, the default 80% is more than air holds over ice, so a draft can bring frost into a wide-open
+  hive. The alternative is to cap the outdoor humidity at that point.
 - **Is a dry setup that kills the colony better than a survivable one that drips?** Here, no.
 - **The spec gives no equations, units or ranges.** Those in README.md are our choice, and haven't
   been checked against a real hive.
@@ -24,7 +37,7 @@
 - Tally rows may repeat a temperature and come in any order. A row of 0 days counts for nothing.
   If two rows tie for the coldest day, the first is shown.
 - Bees that can't fit in the hive at the packing limit are refused, and a loose ball never takes more
-  than the hive's volume. Only volume is compared, so the ball may be wider than the box.
+  than the hive's volume.
 - Bees fan to keep the hive from passing 35 °C, which costs them no honey.
 - The hive's humidity is relative humidity, shown against ice below freezing. At 100%, the extra water
   counts as the floor's.

@@ -40,6 +40,9 @@ they must make more heat, and **beyond** their capacity if their maximum isn't e
 survivable if it has no such day. Survivable setups come first, those with a dry ceiling ahead of
 those that drip, and then by honey. "Packed" is the share of the packing limit.
 
+A verdict doesn't say whether the bees have that much honey, or how badly a ceiling drips. A trace on
+one day ranks the same as a soaking all winter, so read the condensation table too.
+
 It exits with 1 for a mistake in the plan, 2 for a wrong command line or a file that can't be read,
 and 3 if it can't write the report. A closed pipe, as with `| head`, ends it quietly with 141. Give
 `-` as the plan to read standard input.
@@ -84,8 +87,10 @@ Each day is a steady state, in which these all hold at once:
 - **Water** leaves in the draft, or collects on any surface that's below the dew or frost point.
 
 It leaves out brood, sunshine, the night sky, the warm plume over the ball, absorbent quilts, stale
-air and the heat of freezing. The defaults are typical figures, and the model hasn't been checked
-against a real hive. Use it to compare setups, and not to decide how little honey to leave.
+air and the heat of freezing. More wind means more draft, but not colder walls. The ball stays round
+even in a box that's too narrow for it, where real bees would burn more. The defaults are typical
+figures, and the model hasn't been checked against a real hive. Use it to compare setups, and not to
+decide how little honey to leave.
 
 ## What's proved, and what's tested
 Proved of the comparison, for every plan:
@@ -115,9 +120,9 @@ Only tested:
 - **The physics** that finds the hive's temperature, airflow and wet surfaces, a loose ball's exact
   packing, the radius, and the share of heat that evaporation takes. In generated hives, all the heat
   and water must be accounted for, and the draft and each surface must follow their own laws.
-- **Reading the plan,** with each range, default and material.
+- **Reading the plan,** with each range, default and material, and names that look the same.
 - **Printing the report,** including the advice, the days shown for each state, the condensation
-  totals and the choice of the coldest day. Two whole reports are compared with saved ones, and the
-  spec's three rules are read back from the reports of generated plans.
+  totals, the humidity and the choice of the coldest day. Two whole reports are compared with saved
+  ones, and the spec's three rules are read back from the reports of generated plans.
 
-Checked at run time: the plan's ranges, and that the bees fit in the hive, as the plan is read.
+Checked as the plan is read: its ranges, that its names differ, and that the bees fit in the hive.
