@@ -3,12 +3,7 @@ import server/scenarios { CommandResult, run_command, start_command }
 
 const backyard: [u8] = embed "../examples/backyard.json"
 const backyard_report: [u8] = embed "../examples/backyard.txt"
-
-// This plan gives every field, none at its default, and uses every material. It has a fanned day, a
-// row that never came and a tie for the coldest day. Its figures were checked against a separate
-// calculation, by plain bisection.
-const own_figures: [u8] = embed "../test/golden/own_figures.json"
-const own_figures_report: [u8] = embed "../test/golden/own_figures.txt"
+const golden = embed "../test/golden/"
 
 fn with_tool(scene: fn()) {
   scenarios.run(main, autostart: false, files: [("plan.json", backyard.utf8_lossy())], scene)
@@ -17,6 +12,19 @@ fn with_tool(scene: fn()) {
 // Runs the example plan from standard input, with a part of it replaced.
 fn run_changed(part: Str, replacement: Str) -> CommandResult {
   run_command("-", input: backyard.utf8_lossy().replace(part, replacement))
+}
+
+fn golden_file(name: Str) -> Text {
+  (_, contents) = golden.first_where(file => file.0 == name) else panic("the file is saved")
+  contents.utf8_lossy()
+}
+
+// Runs the plan NAME.json in test/golden/, and compares all that's printed with NAME.txt.
+fn expect_saved_report(name: Str, command_line: Str = "-") {
+  with_tool(() => {
+    expect run_command(command_line, input: golden_file("{name}.json"))
+      == CommandResult { stdout: golden_file("{name}.txt") }
+  })
 }
 
 fn refusal(message: Str) -> CommandResult {
@@ -29,11 +37,11 @@ test "the example gives its report" with scenarios {
   })
 }
 
+// This plan gives every field, none at its default, and uses every material. It has a fanned day, a
+// row that never came and a tie for the coldest day. Its figures were checked against a separate
+// calculation, by plain bisection.
 test "every figure that the keeper gives reaches the report" with scenarios {
-  with_tool(() => {
-    expect run_command("- --days", input: own_figures)
-      == CommandResult { stdout: own_figures_report.utf8_lossy() }
-  })
+  expect_saved_report("own_figures", "- --days")
 }
 
 test "nothing is recommended to a colony that no setup can save" with scenarios {
@@ -50,6 +58,14 @@ test "the keeper is warned when the best setup drips" with scenarios {
     expect output.starts_with("Best: foam walls.")
     expect output.contains("but every survivable setup drips")
   })
+}
+
+test "a trace on the ceiling beats a soaking, though it costs more honey" with scenarios {
+  expect_saved_report("trace_or_soaking")
+}
+
+test "honey decides only between ceilings in the same step of 0.1 kg" with scenarios {
+  expect_saved_report("water_steps")
 }
 
 test "a mistake in the plan is reported with its line, and nothing is compared" with scenarios {
