@@ -50,6 +50,7 @@ pub fn Plan.compare(self) -> List<Season> {
   claim ranking.keeps_ties_in_order(result, @setups.map(setup => setup.name))
   claim ranking.keeps_drips_below_dry(result)
   claim ranking.keeps_survivors_on_top(result)
+  claim ranking.keeps_wetter_below(result)
   claim every solved in result {
     solved.days_in(:loose) + solved.days_in(:tight) + solved.days_in(:beyond)
       == @tally.sum(row => row.days)

@@ -20,7 +20,7 @@ fn honey_g(season: Season) -> Int {
   (season.honey_kg() * 1000.0).round().to_int() else panic("a season's honey is a finite amount")
 }
 
-// These four say what the rules mean in terms of the days themselves, and not of any total.
+// These say what the rules mean in terms of the days themselves, and not of any total.
 pub spec fn survives(season: Season) -> Bool {
   every spell in season.spells { spell.days == 0 or spell.day.cluster.state is not :beyond }
 }
@@ -32,6 +32,14 @@ pub spec fn drips(season: Season) -> Bool {
 spec fn deadly_days(season: Season) -> Int {
   season.spells.sum(spell => if spell.day.cluster.state is :beyond { spell.days } else { 0 })
 }
+
+spec fn ceiling_kg(season: Season) -> F64 {
+  season.spells.sum(spell => spell.day.ceiling.water_kg_s * 86_400.0 * F64(spell.days))
+}
+
+spec fn whole_tenths(kg: F64) -> Int { (kg * 10.0).floor().to_int() else 0 }
+
+spec fn tenths_on_ceiling(season: Season) -> Int { whole_tenths(ceiling_kg(season)) }
 
 spec fn grams_burned(season: Season) -> Int {
   kg = season.spells.sum(spell => spell.day.cluster.heat_w / 12.7e6 * 86_400.0 * F64(spell.days))
@@ -54,10 +62,33 @@ pub spec fn keeps_survivors_on_top(ranked: [Season]) -> Bool {
   }
 }
 
-// Fewer days beyond capacity come first, then a dry ceiling, and then less honey.
+// Of two dripping setups that are as deadly, one with 0.1 kg more on its ceiling is never above the
+// other. The prover takes the worst case of each rounding, so this leaves it a milligram, and stops
+// at 1,000 tonnes. A test covers that last milligram.
+pub spec fn keeps_wetter_below(ranked: [Season]) -> Bool {
+  every below in 0..ranked.size {
+    every above in 0..below {
+      not (drips(ranked[above])
+        and drips(ranked[below])
+        and deadly_days(ranked[above]) == deadly_days(ranked[below])
+        and is_clearly_more(ceiling_kg(ranked[above]), ceiling_kg(ranked[below])))
+    }
+  }
+}
+
+spec fn is_clearly_more(kg: F64, other_kg: F64) -> Bool {
+  0.0 <= other_kg <= 1e6 and 0.0 <= kg <= 1e6 and kg - other_kg >= 0.100001
+}
+
+// Fewer days beyond capacity come first, then a dry ceiling, then fewer whole tenths of a kilogram
+// on the ceiling, and then less honey.
 pub spec fn is_no_worse(a: Season, b: Season) -> Bool {
   if deadly_days(a) != deadly_days(b) { return deadly_days(a) < deadly_days(b) }
   if drips(a) != drips(b) { return drips(b) }
+  if tenths_on_ceiling(a) != tenths_on_ceiling(b) {
+    return tenths_on_ceiling(a) < tenths_on_ceiling(b)
+  }
+
   grams_burned(a) <= grams_burned(b)
 }
 
@@ -85,13 +116,16 @@ pub fn rank(seasons: [Season]) -> List<Season> {
   claim is_permutation(result, seasons)
   claim keeps_drips_below_dry(result)
   claim keeps_survivors_on_top(result)
+  claim keeps_wetter_below(result)
   claim is_best_first(result)
   claim keeps_ties_in_order(result, seasons.map(season => season.name))
 
-  // Among survivable setups that are both dry or both dripping, less honey is better.
+  // Among survivable setups whose ceilings are as wet as each other, less honey is better.
   claim every below in 0..result.size {
     every above in 0..below {
-      if survives(result[below]) and drips(result[above]) == drips(result[below]) {
+      if survives(result[below])
+          and drips(result[above]) == drips(result[below])
+          and tenths_on_ceiling(result[above]) == tenths_on_ceiling(result[below]) {
         honey_g(result[above]) <= honey_g(result[below])
       }
     }

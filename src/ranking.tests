@@ -1,3 +1,4 @@
+import ./cluster { State }
 import ./samples { dry, spell, wet }
 
 fn ranked_names(seasons: [Season]) -> Text { rank(seasons).map(season => season.name).join(", ") }
@@ -24,4 +25,48 @@ test "setups that tie to the gram keep the keeper's order" {
   ]
 
   expect ranked_names(seasons) == "z, a"
+}
+
+// A day that leaves this much on the ceiling.
+fn dripping(name: Str, state: State, ceiling_kg: F64, heat_w: F64) -> Season {
+  Season { name, spells: [spell(1, state, ceiling_kg / 86_400.0, heat_w)] }
+}
+
+test "ceiling water counts in whole steps of 0.1 kg, whether or not the bees survive" {
+  state = each(State.tight, State.beyond)
+  seasons = [
+    dripping("soaked", state, 3.17, 5.0),
+    dripping("140 g", state, 0.14, 10.0),
+    dripping("101 g", state, 0.101, 11.0),
+    dripping("99 g", state, 0.099, 20.0),
+    dripping("40 g", state, 0.04, 21.0),
+    dripping("3 g", state, 0.003, 22.0),
+    dripping("dry", state, 0.0, 30.0),
+  ]
+
+  expected = "dry, 99 g, 40 g, 3 g, 140 g, 101 g, soaked"
+  expect ranked_names(seasons) == expected
+  expect ranked_names(seasons.reversed()) == expected
+}
+
+// Rounding could only matter at the edge of a step, so this tries the floats around each one.
+test "a ceiling with just 0.1 kg more is below the other, though it saves honey" {
+  var pairs = 0
+  for step in 1..=200 {
+    for less in around(F64(step) / 10.0) {
+      for more in around(F64(step + 1) / 10.0) {
+        wetter = dripping("wetter", :tight, more, 5.0)
+        drier = dripping("drier", :tight, less, 30.0)
+        if wetter.water_kg(:ceiling) - drier.water_kg(:ceiling) < 0.1 { continue }
+        expect ranked_names([wetter, drier]) == "drier, wetter"
+        pairs += 1
+      }
+    }
+  }
+
+  expect pairs > 1000
+}
+
+fn around(kg: F64) -> List<F64> {
+  List.filled_by(5, i => F64.from_bits(kg.bits() + u64(i) - 2))
 }
