@@ -7,10 +7,6 @@
 - **How much water is a drip?** Here, any at all on the ceiling, on any day. Frost counts, since it
   thaws onto the bees. Wet walls or a wet floor still count as "stays dry". So one very cold day
   can reorder a season. The alternative is to ignore a trace, and the owner would have to say how much.
-- **Should a setup that drips a little beat one that drips a lot?** Here, only honey decides between
-  them. Take the example's "foam lid" and "foam walls", and add one day at -30 °C. "Best" moves from
-  the lid (6 g on the ceiling, on that day) to the walls (3.17 kg, over every day), which burn 1.4 kg
-  less honey. The alternative is to put less ceiling water ahead of less honey.
 - **What if the ball is wider than the box?** Here, only volumes are compared, with no warning. In an
   18 cm nucleus box, 15,000 bees are shown as a ball 24 cm across. A real cluster would flatten and
   lose more heat, so the honey is too low: its surface is a few percent more there, and about double
@@ -29,10 +25,10 @@
 4. A setup that kills my bees never wins by burning less honey than one that they survive.
 5. The bees make extra heat only when they can shrink no further, and never more than their maximum.
 6. The heat and the water that come from the honey are all accounted for.
+7. Of two dripping setups with the same days beyond capacity, one whose ceiling collects at least
+   0.1 kg more is never ranked above the other.
 
 ## Other rules that a user would notice
-- Honey is compared to the gram, and setups that tie keep the plan's order.
-- Setups that aren't survivable go by fewest days beyond capacity, then a dry ceiling, then honey.
 - A day beyond capacity burns honey at the maximum rate, and the rest of the season is still counted.
 - Tally rows may repeat a temperature and come in any order. A row of 0 days counts for nothing.
   If two rows tie for the coldest day, the first is shown.

@@ -14,34 +14,36 @@ Best: foam box. It burns 8.05 kg of honey and keeps the ceiling dry.
 1  foam box                8.05          75          76                0  dry ceiling
 2  foam box, top vent      9.00          75          76                0  dry ceiling
 3  foam lid                9.99          75          76                0  dry ceiling
-4  foam walls              8.59          75          76                0  drips
+4  bare, wide open        12.96          37         114                0  drips
 5  bare                   10.60          37         114                0  drips
-6  bare, wide open        12.96          37         114                0  drips
+6  foam walls              8.59          75          76                0  drips
 
 Condensation        Ceiling              Walls                Floor
 foam box            dry                  1.81 kg in 139 days  2.46 kg in 151 days
 foam box, top vent  dry                  0.37 kg in 42 days   0.87 kg in 114 days
 foam lid            dry                  5.41 kg in 151 days  0.76 kg in 151 days
-foam walls          3.12 kg in 151 days  0.04 kg in 6 days    1.73 kg in 151 days
-bare                0.58 kg in 114 days  5.33 kg in 151 days  0.70 kg in 151 days
 bare, wide open     0.08 kg in 18 days   0.37 kg in 18 days   0.09 kg in 42 days
+bare                0.58 kg in 114 days  5.33 kg in 151 days  0.70 kg in 151 days
+foam walls          3.12 kg in 151 days  0.04 kg in 6 days    1.73 kg in 151 days
 
 Coldest day, -26.0 °C  Cluster  Radius cm  Packed  Hive °C  Humidity  Air L/min  Heat W  Honey g
 foam box                 tight       12.1    100%     -5.6       78%        1.8    16.6      113
 foam box, top vent       tight       12.1    100%     -9.1       84%       17.1    20.4      139
 foam lid                 tight       12.1    100%    -12.2       88%        1.7    23.7      161
-foam walls               tight       12.1    100%     -7.4       81%        1.8    18.6      126
-bare                     tight       12.1    100%    -13.9       90%        1.7    25.5      173
 bare, wide open          tight       12.1    100%    -20.5      100%      147.8    32.5      221
+bare                     tight       12.1    100%    -13.9       90%        1.7    25.5      173
+foam walls               tight       12.1    100%     -7.4       81%        1.8    18.6      126
 ```
 
 A day is **loose** if shrinking the ball keeps the bees warm, **tight** if it's at its limit and
 they must make more heat, and **beyond** their capacity if their maximum isn't enough. A setup is
-survivable if it has no such day. Survivable setups come first, those with a dry ceiling ahead of
-those that drip, and then by honey. "Packed" is the share of the packing limit.
+survivable if it has no such day, which doesn't say whether the bees have that much honey. "Packed"
+is the share of the packing limit.
 
-A verdict doesn't say whether the bees have that much honey, or how badly a ceiling drips. A trace on
-one day ranks the same as a soaking all winter, so read the condensation table too.
+Setups go by fewest days beyond capacity, then a dry ceiling, then least water on the ceiling over
+the season, then least honey to the gram, and then the plan's order. Ceiling water is compared in
+whole steps of 0.1 kg, rounded down from the unrounded total. So honey decides between 0.003 kg and
+0.04 kg, and 0.14 kg comes after both. Water on the walls or the floor doesn't count.
 
 It exits with 1 for a mistake in the plan, 2 for a wrong command line or a file that can't be read,
 and 3 if it can't write the report. A closed pipe, as with `| head`, ends it quietly with 141. Give
@@ -105,8 +107,11 @@ Proved of the comparison, for every plan:
 - A setup is survivable just when the bees can make the heat that they need on every day.
 - A setup that drips from the ceiling is never ranked above a survivable one whose ceiling stays dry.
 - A setup that isn't survivable is never ranked above one that is.
-- The order is by fewest days beyond capacity, then a dry ceiling, then least honey to the gram.
-  Setups that tie keep the plan's order.
+- The order is by fewest days beyond capacity, then a dry ceiling, then least ceiling water in whole
+  steps of 0.1 kg, then least honey to the gram. Setups that tie keep the plan's order.
+- Of two dripping setups with the same days beyond capacity, one whose ceiling collects at least
+  0.1 kg more is never ranked above the other. The proof allows a milligram for rounding, and stops
+  at 1,000 tonnes. That last milligram is only tested.
 
 Also proved: a setup's verdict says "not survivable" just when it has a day beyond capacity, and
 "drips" just when it has a day with water on the ceiling.

@@ -55,7 +55,7 @@ test "nothing is recommended to a colony that no setup can save" with scenarios 
 test "the keeper is warned when the best setup drips" with scenarios {
   with_tool(() => {
     output = run_changed(`"ceiling"`, `"floor"`).stdout
-    expect output.starts_with("Best: foam walls.")
+    expect output.starts_with("Best: bare, wide open.")
     expect output.contains("but every survivable setup drips")
   })
 }
@@ -119,7 +119,7 @@ test "--days adds each setup's days, warmest first, without those that never cam
     lines = bare.lines().map(line => line.words().list().join(" "))
     expect lines[1] == "10.0 2 loose 17.2 35% 13.1 89% 1.6 6.6 45 dry 19.3 4.6"
     expect lines[2] == "-10.0 3 tight 12.1 100% -3.3 79% 1.6 14.2 96 7.5 49.0 5.5"
-    expect lines.size == 3  // The bare hive ranks last, so nothing follows.
+    expect lines[3..5] == ["", "Each day with foam walls"]
   })
 }
 

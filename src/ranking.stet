@@ -13,6 +13,14 @@ pub fn is_dripping(season: Season) -> Bool {
   season.wet_days(:ceiling) > 0
 }
 
+// Ceiling water is compared in whole steps of 0.1 kg, so that a few grams don't outweigh honey.
+fn ceiling_steps(season: Season) -> Int {
+  claim result == tenths_on_ceiling(season)
+
+  (season.water_kg(:ceiling) * 10.0).floor().to_int()
+    else panic("a season's water is a finite amount")
+}
+
 // Setups are compared to the gram, so that rounding in the solver doesn't decide a tie.
 fn honey_g(season: Season) -> Int {
   claim result == grams_burned(season)
@@ -112,6 +120,10 @@ pub spec fn keeps_ties_in_order(ranked: [Season], names: [Text]) -> Bool {
   }
 }
 
+proof fn more_water_is_a_later_step(kg: F64, other_kg: F64) {
+  claim if is_clearly_more(kg, other_kg) { whole_tenths(kg) > whole_tenths(other_kg) }
+}
+
 pub fn rank(seasons: [Season]) -> List<Season> {
   claim is_permutation(result, seasons)
   claim keeps_drips_below_dry(result)
@@ -131,5 +143,20 @@ pub fn rank(seasons: [Season]) -> List<Season> {
     }
   }
 
-  seasons.sorted_by(season => (season.days_in(:beyond), is_dripping(season), honey_g(season)))
+  ranked = seasons.sorted_by(season => {
+    (season.days_in(:beyond), is_dripping(season), ceiling_steps(season), honey_g(season))
+  })
+
+  prove is_best_first(ranked)
+  prove every a in ranked {
+    every b in ranked {
+      if is_clearly_more(ceiling_kg(a), ceiling_kg(b)) {
+        tenths_on_ceiling(a) > tenths_on_ceiling(b)
+      }
+    }
+  } by {
+    more_water_is_a_later_step(ceiling_kg(a), ceiling_kg(b))
+  }
+
+  ranked
 }
