@@ -68,6 +68,14 @@ test "honey decides only between ceilings in the same step of 0.1 kg" with scena
   expect_saved_report("water_steps")
 }
 
+test "freezing fog doesn't make a foam lid over a mesh floor drip" with scenarios {
+  expect_saved_report("freezing_fog", "- --days")
+}
+
+test "setups that die in deep cold go by ceiling water, and the air adds no frost" with scenarios {
+  expect_saved_report("dripping_and_dying")
+}
+
 test "a mistake in the plan is reported with its line, and nothing is compared" with scenarios {
   with_tool(() => {
     expect run_changed("15000", "1") == refusal("line 2: colony.bees must be 100 to 200000")

@@ -1,3 +1,4 @@
+import ./hive { Setup }
 import ./samples { bare, foam_lid, wintering_with }
 
 fn row(outdoor_c: OutdoorTemperature, days: DayCount) -> TallyRow { TallyRow { outdoor_c, days } }
@@ -35,4 +36,10 @@ test "damp weather leaves more water in the hive" {
   })
 
   expect water_kg[0] < water_kg[1]
+}
+
+test "a wide-open hive in freezing fog collects less water than its honey gives off" {
+  open = Setup { ..bare, entrance_cm2: 2000.0, top_vent_cm2: 2000.0 }
+  season = solve(wintering_with(open), [TallyRow { ..row(-10.0, 15), humidity_percent: 100.0 }])
+  expect Surface.all.sum(surface => season.water_kg(surface)) < season.honey_kg() * 0.67
 }
