@@ -3,13 +3,22 @@ import ./samples { bare, foam_box, foam_lid, foam_walls, wintering_with }
 
 fn at(outdoor_c: OutdoorTemperature) -> Weather { Weather { outdoor_c, humidity_percent: 80.0 } }
 
+// A weather report's share is of the pressure over water, but freezing air holds no more than it
+// does over ice. This uses none of the code's helpers.
+fn plain_outdoor_humidity(weather: Weather) -> F64 {
+  celsius = weather.outdoor_c
+  reported_pa = weather.humidity_percent * 6.112 * (17.62 * celsius / (243.12 + celsius)).exp()
+  reported = 0.622 * reported_pa / (101_325.0 - reported_pa)
+  if celsius < 0.0 and reported > plain_saturation(celsius) { return plain_saturation(celsius) }
+  reported
+}
+
 // Audits the day from outside the hive, which the solver never does: all the honey's energy and
 // water must leave through the shell or the vents, or stay as condensation.
 fn expect_balanced(wintering: Wintering, weather: Weather) {
   day = wintering.solve(weather)
   air_kg_s = day.airflow_m3_s * 101_325.0 / (287.05 * (day.inside_c + 273.15))
-  outdoor_humidity = air.reported_humidity(weather.outdoor_c, weather.humidity_percent)
-  vented = air_kg_s * (day.humidity - outdoor_humidity)
+  vented = air_kg_s * (day.humidity - plain_outdoor_humidity(weather))
   collected = Surface.all.sum(surface => day.water_kg_s(surface))
 
   // A microwatt, or a tenth of a milligram a day, is allowed for a tiny colony in a gale.
@@ -43,7 +52,31 @@ test "heat and water balance in ordinary hives" {
   for degrees in -60..=30 by 3 { expect_balanced(wintering_with(setup), at(F64(degrees))) }
 }
 
-// The audit above would pass if a flow were wrong and the rest balanced around it. So each is also
+// The audit above lets the draft bring water in as well as take it out, and this doesn't.
+fn expect_only_honey_water(wintering: Wintering, weather: Weather) {
+  day = wintering.solve(weather)
+  collected = Surface.all.sum(surface => day.water_kg_s(surface))
+  expect collected <= day.cluster.heat_w / 12.7e6 * 0.67
+}
+
+test "no hive collects more water than its honey gives off" (
+  wintering: Wintering,
+  weather: Weather,
+) {
+  expect_only_honey_water(wintering, weather)
+  expect_only_honey_water(wintering, Weather { ..weather, humidity_percent: 100.0 })
+}
+
+test "no ordinary hive collects more water than its honey gives off, however open it is" {
+  (entrance_cm2, top_vent_cm2) = each((0.5, 0.0), (100.0, 60.0), (2000.0, 2000.0))
+  wintering = wintering_with(Setup { ..each(bare, foam_box), entrance_cm2, top_vent_cm2 })
+  humidity_percent = each(80.0, 100.0)
+  for degrees in -60..=30 by 3 {
+    expect_only_honey_water(wintering, Weather { outdoor_c: F64(degrees), humidity_percent })
+  }
+}
+
+// The audit would also pass if a flow were wrong and the rest balanced around it. So each is also
 // checked against its own law, written out here with none of the solver's helpers or constants.
 fn plain_saturation(celsius: F64) -> F64 {
   (slope, offset) = if celsius < 0.0 { (22.46, 272.62) } else { (17.62, 243.12) }
