@@ -11,9 +11,6 @@
   18 cm nucleus box, 15,000 bees are shown as a ball 24 cm across. A real cluster would flatten and
   lose more heat, so the honey is too low: its surface is a few percent more there, and about double
   in a 5 cm observation hive. The alternatives are to warn, to refuse, or to flatten the ball.
-- **Should very cold air be taken as dry enough not to freeze out by itself?** Here, no. Below about
-  -23 °C, the default 80% is more than air holds over ice, so a draft can bring frost into a wide-open
-  hive. The alternative is to cap the outdoor humidity at that point.
 - **Is a dry setup that kills the colony better than a survivable one that drips?** Here, no.
 - **The spec gives no equations, units or ranges.** Those in README.md are our choice, and haven't
   been checked against a real hive.
@@ -27,6 +24,7 @@
 6. The heat and the water that come from the honey are all accounted for.
 7. Of two dripping setups with the same days beyond capacity, one whose ceiling collects at least
    0.1 kg more is never ranked above the other.
+8. The hive never collects more water than the bees' honey gives off.
 
 ## Other rules that a user would notice
 - A day beyond capacity burns honey at the maximum rate, and the rest of the season is still counted.

@@ -22,7 +22,7 @@ Condensation        Ceiling              Walls                Floor
 foam box            dry                  1.81 kg in 139 days  2.46 kg in 151 days
 foam box, top vent  dry                  0.37 kg in 42 days   0.87 kg in 114 days
 foam lid            dry                  5.41 kg in 151 days  0.76 kg in 151 days
-bare, wide open     0.08 kg in 18 days   0.37 kg in 18 days   0.09 kg in 42 days
+bare, wide open     0.08 kg in 18 days   0.37 kg in 18 days   0.08 kg in 42 days
 bare                0.58 kg in 114 days  5.33 kg in 151 days  0.70 kg in 151 days
 foam walls          3.12 kg in 151 days  0.04 kg in 6 days    1.73 kg in 151 days
 
@@ -87,6 +87,8 @@ Each day is a steady state, in which these all hold at once:
 - **The air** is well mixed. It loses heat through the ceiling, walls and floor, and in a draft that
   its own warmth and the wind drive through the vents.
 - **Water** leaves in the draft, or collects on any surface that's below the dew or frost point.
+- **Outdoor air** has the plan's humidity, which a weather report gives over liquid water. Below
+  freezing it brings in no more vapour than saturated air holds over ice, whatever that figure is.
 
 It leaves out brood, sunshine, the night sky, the warm plume over the ball, absorbent quilts, stale
 air and the heat of freezing. More wind means more draft, but not colder walls. The ball stays round
@@ -124,7 +126,8 @@ not that real bees do. They cover runs that finish, and don't rule out a crash.
 Only tested:
 - **The physics** that finds the hive's temperature, airflow and wet surfaces, a loose ball's exact
   packing, the radius, and the share of heat that evaporation takes. In generated hives, all the heat
-  and water must be accounted for, and the draft and each surface must follow their own laws.
+  and water must be accounted for, the hive must collect no more water than the honey gives off, and
+  the outdoor air, the draft and each surface must follow their own laws.
 - **Reading the plan,** with each range, default and material, and names that look the same.
 - **Printing the report,** including the advice, the days shown for each state, the condensation
   totals, the humidity and the choice of the coldest day. Two whole reports are compared with saved

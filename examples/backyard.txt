@@ -12,7 +12,7 @@ Condensation        Ceiling              Walls                Floor
 foam box            dry                  1.81 kg in 139 days  2.46 kg in 151 days
 foam box, top vent  dry                  0.37 kg in 42 days   0.87 kg in 114 days
 foam lid            dry                  5.41 kg in 151 days  0.76 kg in 151 days
-bare, wide open     0.08 kg in 18 days   0.37 kg in 18 days   0.09 kg in 42 days
+bare, wide open     0.08 kg in 18 days   0.37 kg in 18 days   0.08 kg in 42 days
 bare                0.58 kg in 114 days  5.33 kg in 151 days  0.70 kg in 151 days
 foam walls          3.12 kg in 151 days  0.04 kg in 6 days    1.73 kg in 151 days
 

@@ -34,9 +34,10 @@ pub fn relative_percent(celsius: F64, humidity: F64) -> F64 {
   vapour_pa_of(humidity) / saturation_pa(celsius) * 100.0
 }
 
-// A weather report gives relative humidity over liquid water, even below freezing.
-pub fn reported_humidity(celsius: F64, percent: F64) -> F64 {
-  humidity_of(over_water_pa(celsius) * percent / 100.0)
+// A weather report gives relative humidity over liquid water, even below freezing. That can be more
+// than air holds over ice. The excess is left out, or the draft would bring frost into the hive.
+pub fn outdoor_humidity(celsius: F64, reported_percent: F64) -> F64 {
+  min(humidity_of(over_water_pa(celsius) * reported_percent / 100.0), saturation(celsius))
 }
 
 test "saturation matches a psychrometric table, in grams for each kilogram" {
@@ -45,7 +46,13 @@ test "saturation matches a psychrometric table, in grams for each kilogram" {
 }
 
 test "a reported humidity is over water" {
-  expect (reported_humidity(-10.0, 50.0) * 1000.0).is_near(0.881, 0.005)
+  expect (outdoor_humidity(-10.0, 50.0) * 1000.0).is_near(0.881, 0.005)
+}
+
+test "freezing air is taken as no damper than saturation over ice" {
+  // At ten below, that's a reported 90.5%.
+  expect outdoor_humidity(-10.0, 90.0) < saturation(-10.0)
+  expect outdoor_humidity(-10.0, each(91.0, 100.0)) == saturation(-10.0)
 }
 
 expect kg_per_m3(0.0).is_near(1.292, 0.001)

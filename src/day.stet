@@ -45,7 +45,7 @@ pub fn Day.water_kg_s(self, surface: Surface) -> F64 {
 fn Wintering.trial(self, weather: Weather, inside_c: F64, airflow_m3_s: F64) -> Day {
   cluster = @colony.cluster_in(inside_c)
   air_kg_s = airflow_m3_s * air.kg_per_m3(inside_c)
-  outdoor_humidity = air.reported_humidity(weather.outdoor_c, weather.humidity_percent)
+  outdoor_humidity = air.outdoor_humidity(weather.outdoor_c, weather.humidity_percent)
   water_in = honey.water_released(cluster.heat_w) + air_kg_s * outdoor_humidity
 
   panels = [Surface.ceiling, :walls, :floor].map(surface => @hive.panel(@setup, surface))
