@@ -76,6 +76,18 @@ test "no ordinary hive collects more water than its honey gives off, however ope
   }
 }
 
+// Here the draft takes almost nothing, so the solver's own error could tip the total over.
+test "a huge, still hive collects no more water than a tiny colony's honey gives off" {
+  colony = Colony { bees: 100, bee_mass_mg: 50.0, resting_w_per_kg: 0.1, max_w_per_kg: 0.1 }
+  size = each(50.0, 200.0)
+  walls = Layer { mm: each(0.1, 500.0), w_per_mk: each(0.005, 250.0) }
+  hive = Hive { width_cm: size, depth_cm: size, height_cm: size, walls, wind_m_s: 0.0 }
+  wintering = Wintering { colony, hive, setup: Setup { ..bare, entrance_cm2: 0.5 } }
+  for degrees in -60..=30 by 3 {
+    expect_only_honey_water(wintering, Weather { outdoor_c: F64(degrees), humidity_percent: 100.0 })
+  }
+}
+
 // The audit would also pass if a flow were wrong and the rest balanced around it. So each is also
 // checked against its own law, written out here with none of the solver's helpers or constants.
 fn plain_saturation(celsius: F64) -> F64 {
