@@ -7,6 +7,11 @@ test "it finds the zero of a line, a steep curve, a flat one and a kinked one" (
   expect find(-10.0, 10.0, x => min(zero - x, (zero - x) * 1e6)).is_near(zero, 2e-11)
 }
 
+test "the answer is never past the zero, so nothing is spent that isn't there" (zero: Inside) {
+  expect find(-10.0, 10.0, x => (zero - x).powi(9)) <= zero
+  expect find(-10.0, 10.0, x => if x < zero { 1.0 } else { -1.0 }) <= zero
+}
+
 test "a balance that never comes out even stops at the limit" {
   expect find(0.0, 1.0, x => 5.0 - x) == 1.0
   expect find(0.0, 1.0, x => -5.0 - x) == 0.0
