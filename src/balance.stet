@@ -5,7 +5,8 @@ const tolerance = 1e-12
 
 // Returns the point from `from` to `to` where `surplus` falls through zero. It has to be
 // continuous. If it's not positive at `from` that's the answer, and so is `to` if it's not negative
-// there, which is how a caller finds that the balance has run into a limit.
+// there, which is how a caller finds that the balance has run into a limit. Otherwise the answer
+// errs toward a surplus, so that a hive never collects more water than it's given.
 //
 // The searches are nested three deep, so this uses false position with the Illinois rule, which
 // takes far fewer steps than bisection.
@@ -39,5 +40,5 @@ pub fn find(from: F64, to: F64, surplus: fn(F64) -> F64) -> F64 {
     previous = found
   }
 
-  (low + high) / 2.0
+  low
 }

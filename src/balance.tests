@@ -8,7 +8,7 @@ test "it finds the zero of a line, a steep curve, a flat one and a kinked one" (
 }
 
 test "the answer is never past the zero, so nothing is spent that isn't there" (zero: Inside) {
-  expect find(-10.0, 10.0, x => (zero - x).powi(9)) <= zero
+  expect (zero - find(-10.0, 10.0, x => (zero - x).powi(9))).powi(9) >= 0.0
   expect find(-10.0, 10.0, x => if x < zero { 1.0 } else { -1.0 }) <= zero
 }
 
