@@ -76,6 +76,14 @@ test "setups that die in deep cold go by ceiling water, and the air adds no fros
   expect_saved_report("dripping_and_dying")
 }
 
+test "a ball that's wider than the hive is noted, whatever the advice" with scenarios {
+  expect_saved_report(each("nucleus_box", "shallow_and_deadly"))
+}
+
+test "a ball that's too wide only when it's loose isn't noted" with scenarios {
+  expect_saved_report("ball_just_fits")
+}
+
 test "a mistake in the plan is reported with its line, and nothing is compared" with scenarios {
   with_tool(() => {
     expect run_changed("15000", "1") == refusal("line 2: colony.bees must be 100 to 200000")
