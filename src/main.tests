@@ -1,5 +1,11 @@
 // These tests run the real main on a simulated machine.
+import json
 import server/scenarios { CommandResult, run_command, start_command }
+import ./cluster { Colony }
+import ./hive { Hive }
+import ./plan { Plan }
+import ./samples
+import ./season { TallyRow }
 
 const backyard: [u8] = embed "../examples/backyard.json"
 const backyard_report: [u8] = embed "../examples/backyard.txt"
@@ -82,6 +88,50 @@ test "a ball that's wider than the hive is noted, whatever the advice" with scen
 
 test "a ball that's too wide only when it's loose isn't noted" with scenarios {
   expect_saved_report("ball_just_fits")
+}
+
+// Works back from the ball's volume, with none of the code's helpers.
+fn tightest_width_cm(colony: Colony) -> F64 {
+  (F64(colony.bees) / colony.tightest_bees_per_cm3 / 0.5235987755982988).cbrt()
+}
+
+fn expect_note_just_if_too_wide(colony: Colony, hive: Hive, weather: TallyRow) {
+  tally: List<TallyRow> = [TallyRow { ..weather, days: 1 }]
+  source = json.encode(Plan { colony, hive, setups: [samples.bare], tally })
+  with_tool(() => {
+    run = run_command("-", input: source)
+    expect run.exit_code == 0 and run.stderr == ""
+
+    ball_cm = tightest_width_cm(colony)
+    sides_cm = [hive.width_cm, hive.depth_cm, hive.height_cm].sorted()
+    is_too_wide = ball_cm > sides_cm[0]
+    note = "Note: the tightest ball is {ball_cm.to_fixed(1)} cm across, "
+      + "and the hive allows {sides_cm[0].to_fixed(1)} cm. Real bees may burn more honey."
+
+    expect run.stdout.lines()[1] == if is_too_wide { note } else { "" }
+    expect run.stdout.count("Note:") == if is_too_wide { 1 } else { 0 }
+  })
+}
+
+test "any plan gets the note just when its tightest ball is too wide" (
+  colony: Colony,
+  hive: Hive,
+  weather: TallyRow,
+) with scenarios {
+  if colony.confined_to(hive.volume_cm3()) is none { return }  // Such a plan is refused.
+  expect_note_just_if_too_wide(colony, hive, weather)
+}
+
+test "a hair's breadth on any side decides the note" with scenarios {
+  colony = each(Colony { bees: 15_000 }, Colony { bees: 9_000, tightest_bees_per_cm3: 3.5 })
+  side_cm = tightest_width_cm(colony) + each(-1e-9, 1e-9)
+  hive = each(
+    Hive { ..samples.two_deeps, width_cm: side_cm },
+    Hive { ..samples.two_deeps, depth_cm: side_cm },
+    Hive { ..samples.two_deeps, height_cm: side_cm },
+  )
+
+  expect_note_just_if_too_wide(colony, hive, TallyRow { outdoor_c: each(-60.0, 30.0), days: 1 })
 }
 
 test "a mistake in the plan is reported with its line, and nothing is compared" with scenarios {
