@@ -7,10 +7,6 @@
 - **How much water is a drip?** Here, any at all on the ceiling, on any day. Frost counts, since it
   thaws onto the bees. Wet walls or a wet floor still count as "stays dry". So one very cold day
   can reorder a season. The alternative is to ignore a trace, and the owner would have to say how much.
-- **What if the ball is wider than the box?** Here, only volumes are compared, with no warning. In an
-  18 cm nucleus box, 15,000 bees are shown as a ball 24 cm across. A real cluster would flatten and
-  lose more heat, so the honey is too low: its surface is a few percent more there, and about double
-  in a 5 cm observation hive. The alternatives are to warn, to refuse, or to flatten the ball.
 - **Is a dry setup that kills the colony better than a survivable one that drips?** Here, no.
 - **The spec gives no equations, units or ranges.** Those in README.md are our choice, and haven't
   been checked against a real hive.
@@ -25,6 +21,7 @@
 7. Of two dripping setups with the same days beyond capacity, one whose ceiling collects at least
    0.1 kg more is never ranked above the other.
 8. The hive never collects more water than the bees' honey gives off.
+9. Whenever the tightest ball is wider than the hive allows, the report says so.
 
 ## Other rules that a user would notice
 - A day beyond capacity burns honey at the maximum rate, and the rest of the season is still counted.

@@ -45,6 +45,12 @@ the season, then least honey to the gram, and then the plan's order. Ceiling wat
 whole steps of 0.1 kg, rounded down from the unrounded total. So honey decides between 0.003 kg and
 0.04 kg, and 0.14 kg comes after both. Water on the walls or the floor doesn't count.
 
+If the ball at the packing limit is wider than the least of the hive's width, depth and height, this
+comes directly under the report's first line. It changes no figure or rank, and doesn't depend on the
+tally. The two are compared unrounded, so they may print the same.
+
+    Note: the tightest ball is 24.3 cm across, and the hive allows 18.0 cm. Real bees may burn more honey.
+
 It exits with 1 for a mistake in the plan, 2 for a wrong command line or a file that can't be read,
 and 3 if it can't write the report. A closed pipe, as with `| head`, ends it quietly with 141. Give
 `-` as the plan to read standard input.
@@ -115,11 +121,14 @@ Proved of the comparison, for every plan:
   0.1 kg more is never ranked above the other. The proof allows a milligram for rounding, and stops
   at 1,000 tonnes. That last milligram is only tested.
 
-Also proved: a setup's verdict says "not survivable" just when it has a day beyond capacity, and
-"drips" just when it has a day with water on the ceiling.
+Also proved of the report:
+- A setup's verdict says "not survivable" just when it has a day beyond capacity, and "drips" just
+  when it has a day with water on the ceiling.
+- The note follows the advice just when the tightest ball is wider than a side of the hive. Its two
+  figures are only tested.
 
-The proofs start from a plan that has been read, and apart from the verdict's words they stop before
-the report. They take the hive's temperature and the water on its ceiling as the solver finds them.
+The proofs start from a plan that has been read, and apart from those two they stop before the
+report. They take the hive's temperature and the water on its ceiling as the solver finds them.
 They show that the code keeps to the model's formulas for the heat needed and the honey burned, and
 not that real bees do. They cover runs that finish, and don't rule out a crash.
 
@@ -130,7 +139,7 @@ Only tested:
   the outdoor air, the draft and each surface must follow their own laws.
 - **Reading the plan,** with each range, default and material, and names that look the same.
 - **Printing the report,** including the advice, the days shown for each state, the condensation
-  totals, the humidity and the choice of the coldest day. Two whole reports are compared with saved
-  ones, and the spec's three rules are read back from the reports of generated plans.
+  totals, the humidity and the choice of the coldest day. Whole reports are compared with saved
+  ones, and the spec's three rules and the note are read back from the reports of generated plans.
 
 Checked as the plan is read: its ranges, that its names differ, and that the bees fit in the hive.

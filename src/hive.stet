@@ -69,6 +69,8 @@ fn Layer.resistance(self) -> F64 {
 
 pub fn Hive.volume_cm3(self) -> F64 { @width_cm * @depth_cm * @height_cm }
 
+pub fn Hive.least_side_cm(self) -> F64 { min(@width_cm, min(@depth_cm, @height_cm)) }
+
 pub fn Hive.panel(self, setup: Setup, surface: Surface) -> Panel {
   (area_cm2, own, added) = match surface {
     :ceiling => (@width_cm * @depth_cm, @ceiling else @walls, setup.ceiling[..])

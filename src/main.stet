@@ -32,7 +32,7 @@ fn main() -> u8 {
   }
 
   ranked = keepers_plan.compare()
-  var output = report.summary(keepers_plan.colony, ranked)
+  var output = report.summary(keepers_plan.colony, keepers_plan.hive, ranked)
   if options.days {
     output += "\n{report.every_day(keepers_plan.colony, ranked)}"
   }

@@ -1,17 +1,21 @@
 // Writes the comparison out for the keeper. Every table keeps the order of the ranking.
+import math { pi }
 import unicode
 import ./air
 import ./cluster { Colony }
 import ./day { Day }
+import ./hive { Hive }
 import ./honey
 import ./ranking { is_dripping, is_survivable }
 import ./season { Season, Spell, seconds_a_day }
 import ./surface { Surface }
 
 // `ranked` has at least one season, and the best is first.
-pub fn summary(colony: Colony, ranked: [Season]) -> Text {
+pub fn summary(colony: Colony, hive: Hive, ranked: [Season]) -> Text {
+  claim result.starts_with(advice(ranked[0]) + fit_note(colony, hive))
+
   tables = [ranking_table(ranked), condensation_table(ranked), coldest_day_table(colony, ranked)]
-  "{advice(ranked[0])}\n{tables.join("\n")}"
+  "{advice(ranked[0])}{fit_note(colony, hive)}\n{tables.join("\n")}"
 }
 
 // A table for each setup, with a line for each row of the tally, warmest first.
@@ -44,6 +48,32 @@ fn advice(best: Season) -> Text {
   }
 
   "Best: {best.name}. It burns {best.honey_kg().to_fixed(2)} kg of honey{ceiling}.\n"
+}
+
+// This goes by the keeper's figures, and not by the code's helpers, so that a slip in those can't
+// change it too.
+spec fn is_too_narrow(hive: Hive, colony: Colony) -> Bool {
+  radius_m = (F64(colony.bees) / colony.tightest_bees_per_cm3 * 3.0 / (4.0 * pi)).cbrt() / 100.0
+  ball_cm = radius_m * 200.0
+  ball_cm > hive.width_cm or ball_cm > hive.depth_cm or ball_cm > hive.height_cm
+}
+
+// The model's ball stays round, but real bees would have to flatten it, and would lose more heat.
+fn fit_note(colony: Colony, hive: Hive) -> Text {
+  claim if is_too_narrow(hive, colony) {
+    result.starts_with("Note: the tightest ball is ")
+  } else {
+    result.is_empty()
+  }
+
+  ball_cm = colony.radius_m(colony.tightest_bees_per_cm3) * 200.0
+  room_cm = hive.least_side_cm()
+  if ball_cm > room_cm {
+    "Note: the tightest ball is {ball_cm.to_fixed(1)} cm across, "
+      + "and the hive allows {room_cm.to_fixed(1)} cm. Real bees may burn more honey.\n"
+  } else {
+    ""
+  }
 }
 
 fn verdict(season: Season) -> Str {

@@ -1,5 +1,5 @@
 import ./day { OutdoorTemperature, Percent }
-import ./hive { Hive, Setup }
+import ./hive { Setup }
 import ./plan { Plan }
 import ./samples { dry, spell, wet }
 import ./season { TallyRow }
@@ -96,10 +96,10 @@ test "the printed report keeps the rules for any plan" (
   })
 
   ranked = Plan { colony: bees, hive, setups, tally }.compare()
-  report = "{summary(bees, ranked)}{every_day(bees, ranked)}"
+  report = "{summary(bees, hive, ranked)}{every_day(bees, ranked)}"
   expect not report.contains("NaN") and not report.contains("Infinity")
 
-  lines = lines_of(report)
+  lines = lines_of(report).filter(line => not line.starts_with("Note: "))
   var has_dripped = false, has_killed = false
   for line in lines[3..6] {
     days = line.words().list()[3..6].map(cell => cell.to_int() else panic("days are whole"))
