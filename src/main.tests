@@ -144,6 +144,13 @@ test "a mistake in the plan is reported with its line, and nothing is compared" 
   })
 }
 
+test "a field with an empty name is reported by its line" with scenarios {
+  with_tool(() => {
+    expect run_command("-", input: "\{\n\"\":1}")
+      == refusal("line 2: the name at column 1 isn't allowed here")
+  })
+}
+
 test "a name that would print like another setup's is refused" with scenarios {
   with_tool(() => {
     expect run_changed(`"foam box"`, `"bare "`)
