@@ -68,6 +68,30 @@ test "a mistake is refused, and its place is named" {
   expect problem_with(part, replacement).contains(problem)
 }
 
+type BlankLines = Int where 0 <= it <= 3
+
+test "an unknown field's message begins with its line, whatever its name and wherever it is" (
+  drawn: Text,
+  blank_lines: BlankLines,
+) {
+  // No field's name has a question mark.
+  for name in ["", " ", "line 9", "{drawn}?"] {
+    for at, byte in sample.bytes {
+      if byte != '{' { continue }
+      head = sample[..=at] + "\n".repeat(blank_lines)
+      source = "{head}{json.encode(name)}: 1, {sample[at + 1..]}"
+      message = refusal_of(source)
+      expect message.starts_with("line {head.count("\n") + 1}: ")
+      expect not message.ends_with("(at )")
+    }
+  }
+}
+
+fn refusal_of(source: Str) -> Text {
+  _ = read(source) catch e { return describe_mistake(e, source) }
+  "nothing"
+}
+
 table Letter | whole: Str | in_parts: Str {
   e          | "e"        | "e"
   capital_e  | "E"        | "E"
