@@ -27,10 +27,13 @@ pub fn read(source: [u8]) -> Plan { json.decode_strict<Plan>(source, accepts_non
 // Says what's wrong with a plan that couldn't be read, and on which line.
 pub fn describe_mistake(mistake: json.Error, source: [u8]) -> Text {
   reason = "{mistake.reason}"
-  if mistake.path.is_empty() { return "the plan {reason}" }
 
-  // Some reasons already begin with their line.
-  if reason.starts_with("line ") { return "{reason} (at {mistake.path})" }
+  // Some reasons already begin with their line. A top-level field with an empty name has no path.
+  if reason.starts_with("line ") {
+    return if mistake.path.is_empty() { reason } else { "{reason} (at {mistake.path})" }
+  }
+
+  if mistake.path.is_empty() { return "the plan {reason}" }
   offset = mistake.offset else return "{mistake.path} {reason}"
   "line {scan.position(source.utf8_lossy(), offset).line}: {mistake.path} {reason}"
 }
