@@ -1,15 +1,7 @@
 # Notes
 
 ## Open questions about the spec
-- **What is "survivable"?** Here, no day of the tally is beyond the bees' capacity. The spec has no
-  input for honey stores, so starving isn't judged: a setup that burns 74 kg can be "Best", and the
-  keeper has to compare that with the stores. Should a plan give them?
-- **How much water is a drip?** Here, any at all on the ceiling, on any day. Frost counts, since it
-  thaws onto the bees. Wet walls or a wet floor still count as "stays dry". So one very cold day
-  can reorder a season. The alternative is to ignore a trace, and the owner would have to say how much.
-- **Is a dry setup that kills the colony better than a survivable one that drips?** Here, no.
-- **The spec gives no equations, units or ranges.** Those in README.md are our choice, and haven't
-  been checked against a real hive.
+None.
 
 ## Rules that must always hold
 1. Every day in my tally is counted once: as loose, as tight or as beyond the bees' capacity.
@@ -24,6 +16,10 @@
 9. Whenever the tightest ball is wider than the hive allows, the report says so.
 
 ## Other rules that a user would notice
+- Survivable means no day beyond capacity. Honey stores aren't judged for now.
+- Any water or frost on the ceiling is a drip, however little. Wet walls or a wet floor aren't.
+- A survivable setup that drips is above a dry one that kills the colony.
+- The equations, units, ranges and exit codes are those in README.md.
 - A day beyond capacity burns honey at the maximum rate, and the rest of the season is still counted.
 - Tally rows may repeat a temperature and come in any order. A row of 0 days counts for nothing.
   If two rows tie for the coldest day, the first is shown.
