@@ -147,6 +147,7 @@ pub fn rank(seasons: [Season]) -> List<Season> {
     (season.days_in(:beyond), is_dripping(season), ceiling_steps(season), honey_g(season))
   })
 
+  // Clearly more water is always a later step, so the order itself keeps wetter ceilings below.
   prove is_best_first(ranked)
   prove every a in ranked {
     every b in ranked {

@@ -12,7 +12,7 @@ import ./surface { Surface }
 
 // `ranked` has at least one season, and the best is first.
 pub fn summary(colony: Colony, hive: Hive, ranked: [Season]) -> Text {
-  claim result.starts_with(advice(ranked[0]) + fit_note(colony, hive))
+  claim result.starts_with(advice(ranked[0]) + fit_note(colony, hive) + "\n")
 
   tables = [ranking_table(ranked), condensation_table(ranked), coldest_day_table(colony, ranked)]
   "{advice(ranked[0])}{fit_note(colony, hive)}\n{tables.join("\n")}"
