@@ -10,19 +10,30 @@ None.
 4. A setup that kills my bees never wins by burning less honey than one that they survive.
 5. The bees make extra heat only when they can shrink no further, and never more than their maximum.
 6. The heat and the water that come from the honey are all accounted for.
-7. Of two dripping setups with the same days beyond capacity, one whose ceiling collects at least
-   0.1 kg more is never ranked above the other.
+7. Of two dripping setups with the same days beyond capacity, that both starve or both don't, one
+   whose ceiling collects at least 0.1 kg more is never ranked above the other.
 8. The hive never collects more water than the bees' honey gives off.
 9. Whenever the tightest ball is wider than the hive allows, the report says so.
+10. If I feed what a setup is short, by the day that it runs out, it doesn't starve. With 0.01 kg
+    less, it does.
+11. A setup that starves is never ranked above a survivable one.
+12. A record gives the same day counts, honey and water as a tally with a row for each of its days.
 
 ## Other rules that a user would notice
-- Survivable means no day beyond capacity. Honey stores aren't judged for now.
+- Survivable means no day beyond capacity, and not starving. A plan without stores never starves.
+- A setup starves on the first day by whose end it has burned more than it's been given. Ending a day
+  with exactly nothing isn't starving, and a later feed doesn't save it.
 - Any water or frost on the ceiling is a drip, however little. Wet walls or a wet floor aren't.
 - A survivable setup that drips is above a dry one that kills the colony.
 - The equations, units, ranges and exit codes are those in README.md.
 - A day beyond capacity burns honey at the maximum rate, and the rest of the season is still counted.
 - Tally rows may repeat a temperature and come in any order. A row of 0 days counts for nothing.
   If two rows tie for the coldest day, the first is shown.
+- A tally that's given beside a record isn't used, but a mistake in it is still refused.
+- In a record, blank lines, rows of empty cells and spaces around a cell are skipped. Cells that are
+  missing from the end of a row are empty, and a row with more cells than the header is refused.
+- A record's header can't repeat a column that's read. The others may repeat, in any encoding.
+- If the record and the plan both have a mistake, the record's is reported.
 - Bees that can't fit in the hive at the packing limit are refused, and a loose ball never takes more
   than the hive's volume.
 - Bees fan to keep the hive from passing 35 °C, which costs them no honey.
