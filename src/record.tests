@@ -1,0 +1,97 @@
+fn mistake_in(source: [u8]) -> Text {
+  _ = read(source) catch e { return "line {e.line}: {e.reason}" }
+  "nothing"
+}
+
+fn one_day(outdoor_c: OutdoorTemperature, humidity_percent: Percent) -> TallyRow {
+  TallyRow { outdoor_c, days: 1, humidity_percent }
+}
+
+test "a record is read however a spreadsheet saved it" {
+  source = each(
+    "date,outdoor_c,humidity_percent\n2028-02-28,-3.5,70\n2028-02-29,4,\n",
+    "\u{feff}\"date\",outdoor_c,humidity_percent\r\n\"2028-02-28\",\"-3.5\",70\r\n2028-02-29,4,\"\"",
+    "humidity_percent,flag,outdoor_c,flag,,date\n70,\"a,\"\"b\nc\",-3.5,,,2028-02-28\n,x,4,y,z,2028-02-29",
+    "\n,,\ndate,outdoor_c,humidity_percent\n2028-02-28,-3.5,70\n\n2028-02-29,4\n,,\n,,\n",
+    "date, outdoor_c, humidity_percent\n 2028-02-28, -3.5, 70\n2028-02-29, 4, \n",
+  )
+
+  record = read(source)
+  expect "{record.first_date}" == "2028-02-28"
+  expect record.tally == [one_day(-3.5, 70.0), one_day(4.0, 80.0)]
+}
+
+test "a column that's ignored needn't be UTF-8, and the humidity's may be left out" {
+  degree_sign: [u8; 1] = [0xb0]
+  source = concat(["date,outdoor_c,", degree_sign, "F\n2027-01-01,0,32", degree_sign])
+  expect read(source).tally == [one_day(0.0, 80.0)]
+}
+
+test "a mistake in the header is reported by its line" {
+  (source, mistake) = each(
+    ("", "line 1: the header is missing"),
+    ("date,outdoor_c\r\n", "line 1: no day follows the header"),
+    ("day,outdoor_c\n2027-01-01,0", "line 1: the header must name date"),
+    ("\ndate,outdoor_f\n2027-01-01,0", "line 2: the header must name outdoor_c"),
+    ("date,outdoor_c,date\n2027-01-01,0,", "line 1: the header names date twice"),
+  )
+
+  expect mistake_in(source) == mistake
+}
+
+test "a mistake in a row is reported by its line in the file" {
+  not_next = "date must be the day after 2027-02-28"
+  not_date = "date must be a real date, written as YYYY-MM-DD"
+  not_temperature = "outdoor_c must be a number from -60 to 30"
+  not_humidity = "humidity_percent must be a number from 0 to 100"
+  (row, reason) = each(
+    ("2027-02-27,0,0", not_next),
+    ("2027-02-28,0,0", not_next),
+    ("2027-03-02,0,0", not_next),
+    ("2027-02-29,0,0", not_date),
+    ("2027-3-1,0,0", not_date),
+    (",0,0", not_date),
+    ("2027-03-01", not_temperature),
+    ("2027-03-01,,0", not_temperature),
+    ("2027-03-01,NaN,0", not_temperature),
+    ("2027-03-01,\"1,5\",0", not_temperature),
+    ("2027-03-01,-60.001,0", not_temperature),
+    ("2027-03-01,30.001,0", not_temperature),
+    ("2027-03-01,0,-0.001", not_humidity),
+    ("2027-03-01,0,100.001", not_humidity),
+    ("2027-03-01,0,80%", not_humidity),
+    ("2027-03-01,1,5,,", "the row has more cells than the header"),
+    ("2027-03-01,0,0,\"open\n\n", "a quote isn't closed"),
+  )
+
+  head = "date,outdoor_c,humidity_percent,note\n2027-02-28,0,0,\"two\nlines\"\n\n"
+  expect mistake_in((head + row).replace("\n", each("\n", "\r\n"))) == "line 5: {reason}"
+}
+
+test "the ends of each range are allowed" {
+  expect read("date,outdoor_c,humidity_percent\n9999-12-30,-60,0\n9999-12-31,30,100").tally
+    == [one_day(-60.0, 0.0), one_day(30.0, 100.0)]
+}
+
+fn record_through(last_date: Str) -> Text {
+  first = Date.parse("2027-01-01") else panic("that's a date")
+  dates = first.through(Date.parse(last_date) else panic("that's a date"))
+  "date,outdoor_c\n" + dates.map(date => "{date},0\n").join("")
+}
+
+test "a record has 1 to 366 days" {
+  expect read(record_through("2027-01-01")).tally.size == 1
+  expect read(record_through("2028-01-01") + ",\n").tally.size == 366
+  expect mistake_in(record_through("2028-01-02"))
+    == "line 368: a record can't have more than 366 days"
+}
+
+test "a damaged record is read, or refused at one of its lines" (damage: List<u8>, place: u8) {
+  whole = record_through("2027-01-03").into_bytes()
+  at = Int(place) % whole.size
+  source = concat([whole[..at], damage, whole[at..]])
+  _ = read(source) catch e {
+    expect 1 <= e.line <= source.count(byte => byte == '\n') + 1
+    return
+  }
+}
