@@ -1,10 +1,11 @@
-// huddle PLAN [--days]
+// huddle PLAN [--weather FILE] [--days]
 //
 // Reads a keeper's plan, and prints how each of its setups would get through the winter.
 import cli
 import io
 import system
-import ./plan
+import ./plan { Plan }
+import ./record
 import ./report
 
 // Compares hive wraps and vents by the honey that a winter cluster burns, and by where water
@@ -12,23 +13,41 @@ import ./report
 // standard input. README.md describes it.
 data Options {
   plan: cli.FileOrDash,
-  days: Bool,  // also show each setup at every temperature in the tally
+  weather: cli.File?,  // use this CSV record of dated temperatures in place of the tally
+  days: Bool,          // also show each setup at every temperature in the tally, or on every date
 }
 
-Options is cli.Cli { plan as "PLAN" }
+Options is cli.Cli { plan as "PLAN", weather as "--weather FILE" }
 
 fn report_error(exit_code: u8, message: Str) -> u8 {
   io.report(exit_code, "huddle: {system.unquoted_line(message)}")
 }
 
-fn main() -> u8 {
-  options = cli.read<Options>("huddle") catch e { return cli.report(e) }
-  source = io.reader_or_stdin(options.plan.path()).read_all() catch e {
-    return report_error(2, "{e}")
+data Mistake { message: Text }
+
+fn read_plan(options: Options) -> Plan {
+  source = io.reader_or_stdin(options.plan.path()).read_all()
+  weather = options.weather else {
+    return plan.read(source) catch e { fail Mistake { message: plan.describe_mistake(e, source) } }
   }
 
-  keepers_plan = plan.read(source) catch e {
-    return report_error(1, plan.describe_mistake(e, source))
+  record_source = io.reader(weather.path()).read_all()
+  days = record.read(record_source) catch e {
+    fail Mistake { message: "{weather.text()}: line {e.line}: {e.reason}" }
+  }
+
+  plan.read_with_record(source, days) catch e {
+    fail Mistake { message: plan.describe_mistake(e, source) }
+  }
+}
+
+fn main() -> u8 {
+  options = cli.read<Options>("huddle") catch e { return cli.report(e) }
+  keepers_plan = read_plan(options) catch e {
+    return match e {
+      io.Error(unreadable) => report_error(2, "{unreadable}")
+      Mistake(mistake) => report_error(1, mistake.message)
+    }
   }
 
   ranked = keepers_plan.compare()

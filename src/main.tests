@@ -1,8 +1,10 @@
 // These tests run the real main on a simulated machine.
 import json
-import server/scenarios { CommandResult, run_command, start_command }
+import time { Date }
+import server/scenarios { CommandResult, run_command, start_command, write_file }
 import ./cluster { Colony }
-import ./hive { Hive }
+import ./day { OutdoorTemperature, Percent }
+import ./hive { Hive, Setup }
 import ./plan { Plan }
 import ./samples
 import ./season { TallyRow }
@@ -210,5 +212,93 @@ test "a hive that's swept by outdoor air shows the outdoor humidity" with scenar
 
     lines = run_command("-", input: gale).stdout.lines()
     expect lines[lines.size - 1].words().list()[4..6] == ["20.0", "50%"]
+  })
+}
+
+// Runs a plan from standard input, with a weather record. It has to be called in `with_tool`.
+fn run_with_record(source: Str, weather: Str, options: Str = "") -> CommandResult {
+  write_file("winter.csv", weather)
+  run_command("- --weather winter.csv {options}", input: source)
+}
+
+fn expect_saved_report_with_record(name: Str, weather: Str, options: Str = "") {
+  with_tool(() => {
+    expect run_with_record(golden_file("{name}.json"), weather, options)
+      == CommandResult { stdout: golden_file("{name}.txt") }
+  })
+}
+
+test "a spreadsheet's record stands in for the tally, and --days goes by date" with scenarios {
+  expect_saved_report_with_record("leap_day", golden_file("leap_day.csv"), "--days")
+}
+
+test "a mistake in the record is reported with its file and line" with scenarios {
+  with_tool(() => {
+    gap = "date,outdoor_c\n2026-12-29,-8\n2026-12-30,-14.5\n2027-01-01,-15\n2027-01-02,-11\n"
+      + "2027-01-03,-2\n2027-01-04,3\n"
+    expect run_with_record(golden_file("leap_day.json"), gap)
+      == refusal("winter.csv: line 4: date must be the day after 2026-12-30")
+  })
+}
+
+test "a record that can't be read exits with 2" with scenarios {
+  with_tool(() => {
+    expect run_command("plan.json --weather x")
+      == CommandResult { exit_code: 2, stderr: "huddle: \"x\": no such file or folder\n" }
+  })
+}
+
+test "a plan needs a tally unless there's a record" with scenarios {
+  with_tool(() => {
+    expect run_command("-", input: golden_file("leap_day.json"))
+      == refusal("line 1: tally is needed")
+  })
+}
+
+test "a mistake in the plan is refused in the same words with a record" with scenarios {
+  (part, replacement) = each(
+    ("15000", "1"),
+    ("15000", "200000"),
+    (`"days": 5`, `"days": 366`),
+    (`"tally"`, `"first_date": "2027-01-01", "tally"`),
+  )
+
+  with_tool(() => {
+    source = backyard.utf8_lossy().replace(part, replacement)
+    refused = run_command("-", input: source)
+    expect refused.exit_code == 1
+    expect run_with_record(source, golden_file("leap_day.csv")) == refused
+  })
+}
+
+type Days = List<(OutdoorTemperature, Percent)> where 1 <= it.size <= 12
+
+fn date_of_day(index: Int) -> Date {
+  Date { year: 2027, month: 12, day: 27 }.plus_days(index) else panic("a season is short")
+}
+
+fn record_of(days: Days) -> Text {
+  var text = "date,outdoor_c,humidity_percent\n"
+  for index, (outdoor_c, percent) in days { text += "{date_of_day(index)},{outdoor_c},{percent}\n" }
+  text
+}
+
+fn sample_plan(days: Days) -> Plan {
+  tally = days.map(((outdoor_c, humidity_percent)) => {
+    TallyRow { outdoor_c, days: 1, humidity_percent }
+  })
+
+  setups: List<Setup> = [samples.bare, samples.foam_lid]
+  Plan { colony: Colony { bees: 15_000 }, hive: samples.two_deeps, setups, tally }
+}
+
+test "a record gives the report of a tally with a row for each of its days" (
+  days: Days,
+  other_days: Days,
+) with scenarios {
+  with_tool(() => {
+    from_tally = run_command("-", input: json.encode(sample_plan(days)))
+    expect from_tally.exit_code == 0
+    expect run_with_record(json.encode(sample_plan(other_days)), record_of(days)) == from_tally
   })
 }

@@ -1,10 +1,12 @@
 // The file that the keeper writes, and the comparison that it asks for.
 import json { Json }
 import scan
+import time { Date }
 import ./cluster { Colony }
 import ./day { Wintering }
 import ./hive { Hive, Setup }
 import ./ranking
+import ./record { Record }
 import ./season { Season, TallyRow }
 
 type Setups = List<Setup>
@@ -17,12 +19,43 @@ type Tally = List<TallyRow> where is_one_season(it), "must add up to between 1 a
 
 fn is_one_season(tally: [TallyRow]) -> Bool { 1 <= tally.sum(row => row.days) <= season.max_days }
 
-pub data Plan is Json { colony: Colony, hive: Hive, setups: Setups, tally: Tally }
+pub data Plan {
+  colony: Colony,
+  hive: Hive,
+  setups: Setups,
+  tally: Tally,
+  first_date: Date? = none,  // Set if the tally is a weather record's.
+}
   where colony.confined_to(hive.volume_cm3()) is not none,
     "has more bees than fit in the hive at tightest_bees_per_cm3"
 
+pub Plan is Json { skip first_date }
+
+// The same file when it comes with a weather record, and so needs no tally.
+data PlanForRecord { colony: Colony, hive: Hive, setups: Setups, tally: Tally? = none }
+  where colony.confined_to(hive.volume_cm3()) is not none,
+    "has more bees than fit in the hive at tightest_bees_per_cm3"
+
+PlanForRecord is Json
+
 // Fails on a name that it doesn't know, so that a misspelled wrap isn't taken for no wrap.
 pub fn read(source: [u8]) -> Plan { json.decode_strict<Plan>(source, accepts_non_finite: false) }
+
+// Reads a plan, and puts the record's days in place of any tally that it has.
+pub fn read_with_record(source: [u8], record: Record) -> Plan {
+  claim if succeeds {
+    identical(result.tally, record.tally) and result.first_date == record.first_date
+  }
+
+  written = json.decode_strict<PlanForRecord>(source, accepts_non_finite: false)
+  Plan {
+    colony: written.colony,
+    hive: written.hive,
+    setups: written.setups,
+    tally: record.tally,
+    first_date: record.first_date,
+  }
+}
 
 // Says what's wrong with a plan that couldn't be read, and on which line.
 pub fn describe_mistake(mistake: json.Error, source: [u8]) -> Text {
@@ -88,7 +121,10 @@ pub fn Plan.compare(self) -> List<Season> {
   }
 
   colony = @colony.confined_to(@hive.volume_cm3()) else panic("a plan's bees fit in its hive")
-  seasons = @setups.map(setup => season.solve(Wintering { colony, hive: @hive, setup }, @tally))
+  seasons = @setups.map(setup => {
+    season.solve(Wintering { colony, hive: @hive, setup }, @tally, @first_date)
+  })
+
   prove seasons.all_distinct(solved => solved.name)
   prove every i, setup in @setups { seasons[i].name == setup.name }
   prove every setup in @setups { seasons.count(solved => solved.name == setup.name) == 1 }

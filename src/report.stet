@@ -18,15 +18,14 @@ pub fn summary(colony: Colony, hive: Hive, ranked: [Season]) -> Text {
   "{advice(ranked[0])}{fit_note(colony, hive)}\n{tables.join("\n")}"
 }
 
-// A table for each setup, with a line for each row of the tally, warmest first.
+// A table for each setup, with a line for each date of the record, or else for each row of the
+// tally, warmest first.
 pub fn every_day(colony: Colony, ranked: [Season]) -> Text {
   tables = ranked.map(season => {
-    heading: List<Text> = ["Out °C", "Days"]
-    var rows: List<List<Text>> = [heading + day_heading + ["Ceiling g", "Walls g", "Floor g"]]
-    for spell in spells_that_came(season).sorted_by(spell => -spell.outdoor_c) {
-      weather: List<Text> = [degrees(spell.outdoor_c), "{spell.days}"]
-      water = Surface.all.map(surface => day_water(spell.day, surface))
-      rows.push(weather + day_cells(colony, spell.day) + water)
+    rows = if season.first_date is none {
+      tally_rows(colony, season)
+    } else {
+      dated_rows(colony, season)
     }
 
     alignments = List.filled(rows[0].size, unicode.Align.right)
@@ -34,6 +33,29 @@ pub fn every_day(colony: Colony, ranked: [Season]) -> Text {
   })
 
   tables.join("\n")
+}
+
+fn tally_rows(colony: Colony, season: Season) -> List<List<Text>> {
+  heading: List<Text> = ["Out °C", "Days"]
+  var rows: List<List<Text>> = [heading + day_heading + water_heading]
+  for spell in spells_that_came(season).sorted_by(spell => -spell.outdoor_c) {
+    weather: List<Text> = [degrees(spell.outdoor_c), "{spell.days}"]
+    rows.push(weather + day_cells(colony, spell.day) + water_cells(spell.day))
+  }
+
+  rows
+}
+
+fn dated_rows(colony: Colony, season: Season) -> List<List<Text>> {
+  heading: List<Text> = ["Date", "Out °C"]
+  var rows: List<List<Text>> = [heading + day_heading + water_heading]
+  for index, spell in season.spells {
+    date = season.date_of(index) else panic("the season is a record's")
+    weather: List<Text> = ["{date}", degrees(spell.outdoor_c)]
+    rows.push(weather + day_cells(colony, spell.day) + water_cells(spell.day))
+  }
+
+  rows
 }
 
 fn advice(best: Season) -> Text {
@@ -140,6 +162,10 @@ fn day_water(day: Day, surface: Surface) -> Text {
   water = day.water_kg_s(surface)
   if water > 0.0 { water_amount(grams_a_day(water), 1) } else { "dry" }
 }
+
+const water_heading: List<Text> = ["Ceiling g", "Walls g", "Floor g"]
+
+fn water_cells(day: Day) -> List<Text> { Surface.all.map(surface => day_water(day, surface)) }
 
 const day_heading: List<Text> = [
   "Cluster",

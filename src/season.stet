@@ -1,5 +1,6 @@
 // Adds up a setup's days over a tally of the season's temperatures.
 import json { Json }
+import time { Date }
 import ./cluster { State }
 import ./day { Day, OutdoorTemperature, Percent, Weather, Wintering }
 import ./honey
@@ -22,7 +23,11 @@ pub data TallyRow is Json {
 // A row of the tally, and what each of its days is like in the hive.
 pub data Spell { outdoor_c: F64, days: DayCount, day: Day }
 
-pub data Season { name: Text, spells: List<Spell> }
+pub data Season {
+  name: Text,
+  spells: List<Spell>,
+  first_date: Date? = none,  // With a weather record, the spells are its days, in order from this.
+}
 
 // The season has this setup's name, and a spell for each row of the tally, which is that row's
 // weather solved with this setup.
@@ -36,7 +41,7 @@ pub spec fn Season.is_of(self, wintering: Wintering, tally: [TallyRow]) -> Bool 
   }
 }
 
-pub fn solve(wintering: Wintering, tally: [TallyRow]) -> Season {
+pub fn solve(wintering: Wintering, tally: [TallyRow], first_date: Date? = none) -> Season {
   claim result.is_of(wintering, tally)
 
   // Every day of the tally is counted once.
@@ -61,7 +66,13 @@ pub fn solve(wintering: Wintering, tally: [TallyRow]) -> Season {
     Spell { outdoor_c: row.outdoor_c, days: row.days, day: wintering.solve(weather) }
   })
 
-  Season { name: wintering.setup.name, spells }
+  Season { name: wintering.setup.name, spells, first_date }
+}
+
+// Returns none if the weather came from a tally.
+pub fn Season.date_of(self, spell_index: Int) -> Date? {
+  first_date = try @first_date
+  first_date.plus_days(spell_index) else panic("each day of a record has a date")
 }
 
 pub fn Season.days_in(self, state: State) -> Int {
