@@ -302,3 +302,64 @@ test "a record gives the report of a tally with a row for each of its days" (
     expect run_with_record(json.encode(sample_plan(other_days)), record_of(days)) == from_tally
   })
 }
+
+const new_year_week = "date,outdoor_c\n2026-12-29,-8\n2026-12-30,-14.5\n2026-12-31,-19\n"
+  + "2027-01-01,-15\n2027-01-02,-11\n2027-01-03,-2\n2027-01-04,3\n"
+
+fn with_stores(source: Str, stores: Str) -> Text {
+  source.replace(`"setups"`, "\"stores\": {stores}, \"setups\"")
+}
+
+fn one_feed_on(date: Str) -> Text {
+  `{"honey_kg": 9, "feeds": [{"date": "DATE", "honey_kg": 2}]}`.replace("DATE", date)
+}
+
+test "a feed has to be on one of the record's dates" with scenarios {
+  source = golden_file("leap_day.json")
+  with_tool(() => {
+    for date in ["2026-12-29", "2027-01-04"] {
+      expect run_with_record(with_stores(source, one_feed_on(date)), new_year_week).exit_code == 0
+    }
+
+    for date in ["2026-12-28", "2027-01-05", "0000-01-01", "9999-12-31"] {
+      expect run_with_record(with_stores(source, one_feed_on(date)), new_year_week)
+        == refusal("stores.feeds[0].date must be one of the weather record's dates")
+    }
+  })
+}
+
+test "a feed needs a record" with scenarios {
+  source = backyard.utf8_lossy()
+  with_tool(() => {
+    expect run_command("-", input: with_stores(source, one_feed_on("2027-01-01")))
+      == refusal("the plan has feeds, which need a weather record")
+    expect run_command("-", input: with_stores(source, `{"honey_kg": 9, "feeds": []}`)).exit_code
+      == 0
+  })
+}
+
+test "stores are refused unless each amount is 0 to 500 and each date is real" with scenarios {
+  (part, replacement, problem) = each(
+    ("9", "0", none),
+    ("9", "500", none),
+    (": 2", ": 0", none),
+    (": 2", ": 500", none),
+    ("9", "-0.001", "stores.honey_kg must be 0"),
+    ("9", "500.001", "stores.honey_kg must be 0"),
+    (": 2", ": -0.001", "stores.feeds[0].honey_kg must be 0"),
+    (": 2", ": 500.001", "stores.feeds[0].honey_kg must be 0"),
+    (`"honey_kg": 9, `, "", "stores.honey_kg is needed"),
+    ("01-01", "02-30", "stores.feeds[0].date must be"),
+    ("01-01", "1-1", "stores.feeds[0].date must be"),
+  )
+
+  stores = one_feed_on("2027-01-01").replace(part, replacement)
+  with_tool(() => {
+    run = run_with_record(with_stores(golden_file("leap_day.json"), stores), new_year_week)
+    if problem is some(words) {
+      expect run.exit_code == 1 and run.stderr.starts_with("huddle: line 7: {words}")
+    } else {
+      expect run.exit_code == 0
+    }
+  })
+}

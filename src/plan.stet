@@ -8,6 +8,7 @@ import ./hive { Hive, Setup }
 import ./ranking
 import ./record { Record }
 import ./season { Season, TallyRow }
+import ./stores { Stores }
 
 type Setups = List<Setup>
   where not it.is_empty(), "must have at least one setup",
@@ -24,15 +25,24 @@ pub data Plan {
   hive: Hive,
   setups: Setups,
   tally: Tally,
+  stores: Stores? = none,
   first_date: Date? = none,  // Set if the tally is a weather record's.
 }
   where colony.confined_to(hive.volume_cm3()) is not none,
-    "has more bees than fit in the hive at tightest_bees_per_cm3"
+    "has more bees than fit in the hive at tightest_bees_per_cm3",
+    first_date is not none or (stores?.feeds.is_empty() else true),
+    "has feeds, which need a weather record"
 
 pub Plan is Json { skip first_date }
 
 // The same file when it comes with a weather record, and so needs no tally.
-data PlanForRecord { colony: Colony, hive: Hive, setups: Setups, tally: Tally? = none }
+data PlanForRecord {
+  colony: Colony,
+  hive: Hive,
+  setups: Setups,
+  tally: Tally? = none,
+  stores: Stores? = none,
+}
   where colony.confined_to(hive.volume_cm3()) is not none,
     "has more bees than fit in the hive at tightest_bees_per_cm3"
 
@@ -48,11 +58,23 @@ pub fn read_with_record(source: [u8], record: Record) -> Plan {
   }
 
   written = json.decode_strict<PlanForRecord>(source, accepts_non_finite: false)
+  if written.stores is some(stores) {
+    for index, feed in stores.feeds {
+      if not record.has_date(feed.date) {
+        fail json.Error {
+          path: "stores.feeds[{index}].date",
+          reason: "must be one of the weather record's dates",
+        }
+      }
+    }
+  }
+
   Plan {
     colony: written.colony,
     hive: written.hive,
     setups: written.setups,
     tally: record.tally,
+    stores: written.stores,
     first_date: record.first_date,
   }
 }
@@ -105,11 +127,13 @@ pub fn Plan.compare(self) -> List<Season> {
     }
   }
 
-  // A setup is survivable just when the bees keep warm, within their maximum, on every day.
+  // A setup is survivable just when the bees don't starve, and keep warm, within their maximum, on
+  // every day.
   claim every solved in result {
-    ranking.survives(solved) == every spell in solved.spells {
-      spell.days == 0 or spell.day.cluster.keeps_warm(@colony, spell.day.inside_c)
-    }
+    ranking.survives(solved)
+      == (not ranking.starves(solved) and every spell in solved.spells {
+        spell.days == 0 or spell.day.cluster.keeps_warm(@colony, spell.day.inside_c)
+      })
   }
 
   // The ball never takes more than the hive's volume.
@@ -121,8 +145,9 @@ pub fn Plan.compare(self) -> List<Season> {
   }
 
   colony = @colony.confined_to(@hive.volume_cm3()) else panic("a plan's bees fit in its hive")
+  given = @stores?.given(@first_date, @tally.size)
   seasons = @setups.map(setup => {
-    season.solve(Wintering { colony, hive: @hive, setup }, @tally, @first_date)
+    season.solve(Wintering { colony, hive: @hive, setup }, @tally, @first_date, given)
   })
 
   prove seasons.all_distinct(solved => solved.name)

@@ -4,7 +4,13 @@ import ./season { Season }
 pub fn is_survivable(season: Season) -> Bool {
   claim result == survives(season)
 
-  season.days_in(:beyond) == 0
+  season.days_in(:beyond) == 0 and not is_starving(season)
+}
+
+pub fn is_starving(season: Season) -> Bool {
+  claim result == starves(season)
+
+  season.ledger?.runs_out() is not none
 }
 
 pub fn is_dripping(season: Season) -> Bool {
@@ -30,7 +36,12 @@ fn honey_g(season: Season) -> Int {
 
 // These say what the rules mean in terms of the days themselves, and not of any total.
 pub spec fn survives(season: Season) -> Bool {
-  every spell in season.spells { spell.days == 0 or spell.day.cluster.state is not :beyond }
+  not starves(season)
+    and every spell in season.spells { spell.days == 0 or spell.day.cluster.state is not :beyond }
+}
+
+pub spec fn starves(season: Season) -> Bool {
+  season.ledger is some(ledger) and any left in ledger.left { left < 0 }
 }
 
 pub spec fn drips(season: Season) -> Bool {
@@ -70,15 +81,16 @@ pub spec fn keeps_survivors_on_top(ranked: [Season]) -> Bool {
   }
 }
 
-// Of two dripping setups that are as deadly, one with 0.1 kg more on its ceiling is never above the
-// other. The prover takes the worst case of each rounding, so this leaves it a milligram, and stops
-// at 1,000 tonnes. A test covers that last milligram.
+// Of two dripping setups that are as deadly, and that both starve or both don't, one with 0.1 kg
+// more on its ceiling is never above the other. The prover takes the worst case of each rounding,
+// so this leaves it a milligram, and stops at 1,000 tonnes. A test covers that last milligram.
 pub spec fn keeps_wetter_below(ranked: [Season]) -> Bool {
   every below in 0..ranked.size {
     every above in 0..below {
       not (drips(ranked[above])
         and drips(ranked[below])
         and deadly_days(ranked[above]) == deadly_days(ranked[below])
+        and starves(ranked[above]) == starves(ranked[below])
         and is_clearly_more(ceiling_kg(ranked[above]), ceiling_kg(ranked[below])))
     }
   }
@@ -88,10 +100,11 @@ spec fn is_clearly_more(kg: F64, other_kg: F64) -> Bool {
   0.0 <= other_kg <= 1e6 and 0.0 <= kg <= 1e6 and kg - other_kg >= 0.100001
 }
 
-// Fewer days beyond capacity come first, then a dry ceiling, then fewer whole tenths of a kilogram
-// on the ceiling, and then less honey.
+// Fewer days beyond capacity come first, then not starving, then a dry ceiling, then fewer whole
+// tenths of a kilogram on the ceiling, and then less honey.
 pub spec fn is_no_worse(a: Season, b: Season) -> Bool {
   if deadly_days(a) != deadly_days(b) { return deadly_days(a) < deadly_days(b) }
+  if starves(a) != starves(b) { return starves(b) }
   if drips(a) != drips(b) { return drips(b) }
   if tenths_on_ceiling(a) != tenths_on_ceiling(b) {
     return tenths_on_ceiling(a) < tenths_on_ceiling(b)
@@ -144,7 +157,13 @@ pub fn rank(seasons: [Season]) -> List<Season> {
   }
 
   ranked = seasons.sorted_by(season => {
-    (season.days_in(:beyond), is_dripping(season), ceiling_steps(season), honey_g(season))
+    (
+      season.days_in(:beyond),
+      is_starving(season),
+      is_dripping(season),
+      ceiling_steps(season),
+      honey_g(season),
+    )
   })
 
   // Clearly more water is always a later step, so the order itself keeps wetter ceilings below.

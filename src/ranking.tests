@@ -1,5 +1,5 @@
 import ./cluster { State }
-import ./samples { dry, spell, wet }
+import ./samples { dry, just_fed, spell, starved, wet }
 
 fn ranked_names(seasons: [Season]) -> Text { rank(seasons).map(season => season.name).join(", ") }
 
@@ -69,4 +69,19 @@ test "a ceiling with just 0.1 kg more is below the other, though it saves honey"
 
 fn around(kg: F64) -> List<F64> {
   List.filled_by(5, i => F64.from_bits(kg.bits() + u64(i) - 2))
+}
+
+test "not starving comes after days beyond capacity, and before the ceiling and honey" {
+  seasons = [
+    starved(dripping("freezes and starves", :beyond, 0.0, 1.0)),
+    just_fed(dripping("freezes", :beyond, 3.0, 2.0)),
+    starved(dripping("starves soaked", :tight, 3.0, 3.0)),
+    starved(dripping("starves damp", :tight, 0.01, 4.0)),
+    starved(dripping("starves dry", :tight, 0.0, 5.0)),
+    just_fed(dripping("soaked", :tight, 9.0, 30.0)),
+  ]
+
+  expected = "soaked, starves dry, starves damp, starves soaked, freezes, freezes and starves"
+  expect ranked_names(seasons) == expected
+  expect ranked_names(seasons.reversed()) == expected
 }

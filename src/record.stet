@@ -8,6 +8,10 @@ import ./season { TallyRow, max_days }
 pub data Record { first_date: Date, tally: List<TallyRow> }
   where 1 <= tally.size <= max_days and tally.all(row => row.days == 1)
 
+pub fn Record.has_date(self, date: Date) -> Bool {
+  0 <= time.days_between(@first_date, date) < @tally.size
+}
+
 pub data Mistake { line: Int, reason: Text }
 
 // Where each column that's read is in a row.

@@ -6,8 +6,9 @@ import ./cluster { Colony }
 import ./day { Day }
 import ./hive { Hive }
 import ./honey
-import ./ranking { is_dripping, is_survivable }
+import ./ranking { is_dripping, is_starving, is_survivable }
 import ./season { Season, Spell, seconds_a_day }
+import ./stores { Ledger }
 import ./surface { Surface }
 
 // `ranked` has at least one season, and the best is first.
@@ -59,8 +60,14 @@ fn dated_rows(colony: Colony, season: Season) -> List<List<Text>> {
 }
 
 fn advice(best: Season) -> Text {
-  if not is_survivable(best) {
+  if best.days_in(:beyond) > 0 {
     return "No setup is survivable: each has days beyond the bees' capacity.\n"
+  }
+
+  if best.ledger is some(ledger) and ledger.runs_out() is some(index) {
+    deadline = if best.date_of(index) is some(date) { " by {date}" } else { "" }
+    return "No setup is survivable without feeding. Best if fed: {best.name}. "
+      + "It needs {short_kg(ledger)} kg more{deadline}.\n"
   }
 
   ceiling = if is_dripping(best) {
@@ -70,6 +77,11 @@ fn advice(best: Season) -> Text {
   }
 
   "Best: {best.name}. It burns {best.honey_kg().to_fixed(2)} kg of honey{ceiling}.\n"
+}
+
+fn short_kg(ledger: Ledger) -> Text {
+  hundredths = ledger.short_hundredths()
+  "{hundredths / 100}.{(hundredths % 100).zero_pad(2)}"
 }
 
 // This goes by the keeper's figures, and not by the code's helpers, so that a slip in those can't
@@ -101,6 +113,15 @@ fn fit_note(colony: Colony, hive: Hive) -> Text {
 fn verdict(season: Season) -> Str {
   claim result.starts_with("not survivable") == not ranking.survives(season)
   claim result.ends_with("drips") == ranking.drips(season)
+  claim result.starts_with("not survivable, starves") == ranking.starves(season)
+
+  if is_starving(season) {
+    return if is_dripping(season) {
+      "not survivable, starves, drips"
+    } else {
+      "not survivable, starves"
+    }
+  }
 
   match (is_survivable(season), is_dripping(season)) {
     (true, false) => "dry ceiling"

@@ -1,7 +1,8 @@
+import time { Date }
 import ./day { OutdoorTemperature, Percent }
 import ./hive { Setup }
 import ./plan { Plan }
-import ./samples { dry, spell, wet }
+import ./samples { dry, just_fed, spell, starved, wet }
 import ./season { TallyRow }
 
 const colony = Colony { bees: 15_000 }
@@ -33,6 +34,24 @@ test "the advice never recommends a setup that kills the bees, or hides that one
     == "Best: a. It burns 0.61 kg of honey, but every survivable setup drips.\n"
   expect advice(Season { name: "a", spells: [spell(9, :tight, dry, 10.0)] })
     == "Best: a. It burns 0.61 kg of honey and keeps the ceiling dry.\n"
+}
+
+test "a verdict says when the bees starve, whatever else is wrong" {
+  season = Season { name: "a", spells: [spell(9, each(:tight, :beyond), dry, 10.0)] }
+  dripping = Season { ..season, spells: season.spells + [spell(1, :tight, wet, 10.0)] }
+  expect verdict(starved(season)) == "not survivable, starves"
+  expect verdict(starved(dripping)) == "not survivable, starves, drips"
+  expect verdict(just_fed(season)) == verdict(season)
+}
+
+test "the advice says how much to feed and by when, if feeding is all that's needed" {
+  season = starved(Season { name: "a", spells: [spell(1, :tight, each(dry, wet), 10.0)] })
+  opening = "No setup is survivable without feeding. Best if fed: a. It needs 0.01 kg more"
+  expect advice(season) == "{opening}.\n"
+  expect advice(Season { ..season, first_date: Date { year: 2027, month: 1, day: 2 } })
+    == "{opening} by 2027-01-02.\n"
+  expect advice(Season { ..season, spells: [spell(1, :beyond, dry, 10.0)] })
+    == "No setup is survivable: each has days beyond the bees' capacity.\n"
 }
 
 test "of the rows that tie for the coldest day, the first that came is shown" {

@@ -2,7 +2,8 @@
 import ./cluster { Cluster, Colony, State }
 import ./day { Day, Wintering }
 import ./hive { Hive, Layer, Setup }
-import ./season { DayCount, Spell }
+import ./season { DayCount, Season, Spell }
+import ./stores { Ledger }
 import ./surface { Uptake }
 
 const foam = Layer { mm: 50.0, material: :xps }
@@ -42,3 +43,8 @@ pub fn spell(days: DayCount, state: State, ceiling_kg_s: F64, heat_w: F64) -> Sp
 
   Spell { outdoor_c: 0.0, days, day }
 }
+
+// The same season, ending with the least shortfall that there can be, or with exactly nothing.
+pub fn starved(season: Season) -> Season { Season { ..season, ledger: Ledger { left: [-1] } } }
+
+pub fn just_fed(season: Season) -> Season { Season { ..season, ledger: Ledger { left: [0] } } }

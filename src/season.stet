@@ -3,7 +3,8 @@ import json { Json }
 import time { Date }
 import ./cluster { State }
 import ./day { Day, OutdoorTemperature, Percent, Weather, Wintering }
-import ./honey
+import ./honey { Energy }
+import ./stores { Ledger }
 import ./surface { Surface }
 
 pub const seconds_a_day = 86_400.0
@@ -27,6 +28,7 @@ pub data Season {
   name: Text,
   spells: List<Spell>,
   first_date: Date? = none,  // With a weather record, the spells are its days, in order from this.
+  ledger: Ledger? = none,    // With stores, what's left after each spell.
 }
 
 // The season has this setup's name, and a spell for each row of the tally, which is that row's
@@ -41,7 +43,13 @@ pub spec fn Season.is_of(self, wintering: Wintering, tally: [TallyRow]) -> Bool 
   }
 }
 
-pub fn solve(wintering: Wintering, tally: [TallyRow], first_date: Date? = none) -> Season {
+// `given` is all the honey that the bees have been given by each row, if the plan has stores.
+pub fn solve(
+  wintering: Wintering,
+  tally: [TallyRow],
+  first_date: Date? = none,
+  given: List<Energy>? = none,
+) -> Season {
   claim result.is_of(wintering, tally)
 
   // Every day of the tally is counted once.
@@ -66,7 +74,14 @@ pub fn solve(wintering: Wintering, tally: [TallyRow], first_date: Date? = none) 
     Spell { outdoor_c: row.outdoor_c, days: row.days, day: wintering.solve(weather) }
   })
 
-  Season { name: wintering.setup.name, spells, first_date }
+  ledger = given.map(so_far => {
+    stores.ledger(
+      so_far,
+      spells.map(spell => honey.energy_burned(spell.day.cluster.heat_w, spell.days)),
+    )
+  })
+
+  Season { name: wintering.setup.name, spells, first_date, ledger }
 }
 
 // Returns none if the weather came from a tally.
