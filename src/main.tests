@@ -3,11 +3,12 @@ import json
 import time { Date }
 import server/scenarios { CommandResult, run_command, start_command, write_file }
 import ./cluster { Colony }
-import ./day { OutdoorTemperature, Percent }
+import ./day { OutdoorTemperature, Percent, Weather }
 import ./hive { Hive, Setup }
 import ./plan { Plan }
 import ./samples
 import ./season { TallyRow }
+import ./stores { Feed, Stores }
 
 const backyard: [u8] = embed "../examples/backyard.json"
 const backyard_report: [u8] = embed "../examples/backyard.txt"
@@ -360,6 +361,103 @@ test "stores are refused unless each amount is 0 to 500 and each date is real" w
       expect run.exit_code == 1 and run.stderr.starts_with("huddle: line 7: {words}")
     } else {
       expect run.exit_code == 0
+    }
+  })
+}
+
+test "a dripping setup that lasts the winter is above a dry one that starves" with scenarios {
+  expect_saved_report_with_record("fed_in_february", golden_file("whole_winter.csv"))
+}
+
+test "--days shows what's left until the bees starve, and a later feed is too late" with scenarios {
+  expect_saved_report_with_record("fed_too_late", new_year_week, "--days")
+}
+
+test "if every setup starves, the keeper is told how much to feed and by when" with scenarios {
+  expect_saved_report_with_record("best_if_fed", golden_file("whole_winter.csv"))
+}
+
+test "with a tally, the stores are set against the whole season's honey" with scenarios {
+  expect_saved_report(each("short_by_tally", "starving_and_freezing"))
+}
+
+test "stores add no column to a tally's days" with scenarios {
+  with_tool(() => {
+    source = with_stores(backyard.utf8_lossy(), `{"honey_kg": 500}`)
+    (_, days) = run_command("- --days", input: source).stdout.cut_text("Each day with")
+    expect days is not none
+      and days == run_command("plan.json --days").stdout.cut_text("Each day with").1
+  })
+}
+
+// The cells after the name in the Stores table, for the setup "bare".
+fn stores_cells(days: Days, stores: Stores) -> List<Text> {
+  run = run_with_record(
+    json.encode(Plan { ..sample_plan(days), stores, first_date: date_of_day(0) }),
+    record_of(days),
+  )
+  (_, some(rows)) = run.stdout.cut_text("Runs out\n") else panic("the report has stores")
+  row = rows.lines().first_where(line => line.starts_with("bare")) else panic("bare has a row")
+  row.words().map(cell => "{cell}")[1..]
+}
+
+// A day burns 45 to 225 g, so these are about as likely to be too little as enough.
+type Grams = Int where 0 <= it <= 400
+type Feeds = List<(u8, Grams)> where it.size <= 4
+
+fn stores_of(days: Days, start: Grams, feeds: Feeds) -> Stores {
+  Stores {
+    honey_kg: F64(start) / 1000.0,
+    feeds: feeds.map(((day, grams)) => {
+      Feed { date: date_of_day(Int(day) % days.size), honey_kg: F64(grams) / 1000.0 }
+    }),
+  }
+}
+
+// Walks through the days in plain kilograms, with none of the ledger's code.
+test "the stores that are printed match a day-by-day count" (days: Days, start: Grams, feeds: Feeds)
+    with scenarios {
+  stores = stores_of(days, start, feeds)
+  var left: F64 = stores.honey_kg, lowest = F64.infinity(), runs_out = "never"
+  for index, (outdoor_c, humidity_percent) in days {
+    for feed in stores.feeds {
+      if feed.date == date_of_day(index) { left += feed.honey_kg }
+    }
+
+    day = samples.wintering_with(samples.bare).solve(Weather { outdoor_c, humidity_percent })
+    left -= day.cluster.heat_w * 86_400.0 / 12.7e6
+    lowest = min(lowest, left)
+    if left < 0.0 and runs_out == "never" { runs_out = "{date_of_day(index)}" }
+  }
+
+  expected: List<Text> = if runs_out == "never" {
+    [lowest.to_fixed(2), left.to_fixed(2), "0.00", runs_out]
+  } else {
+    ["-", "-", ((-lowest * 100.0).ceil() / 100.0).to_fixed(2), runs_out]
+  }
+
+  with_tool(() => expect stores_cells(days, stores) == expected)
+}
+
+test "feeding what's printed as short, by the date that's printed, is just enough" (
+  days: Days,
+  start: Grams,
+  feeds: Feeds,
+) with scenarios {
+  stores = stores_of(days, start, feeds)
+  with_tool(() => {
+    cells = stores_cells(days, stores)
+    if cells[3] == "never" { return }
+    short_kg = cells[2].to_float() else panic("a shortfall is a number")
+    for date in [date_of_day(0), Date.parse(cells[3]) else panic("that's a date")] {
+      for less_kg in [0.0, 0.01] {
+        fed = Stores {
+          ..stores,
+          feeds: stores.feeds + [Feed { date, honey_kg: short_kg - less_kg }],
+        }
+
+        expect (stores_cells(days, fed)[3] == "never") == (less_kg == 0.0)
+      }
     }
   })
 }

@@ -5,7 +5,7 @@ import ./air
 import ./cluster { Colony }
 import ./day { Day }
 import ./hive { Hive }
-import ./honey
+import ./honey { Energy }
 import ./ranking { is_dripping, is_starving, is_survivable }
 import ./season { Season, Spell, seconds_a_day }
 import ./stores { Ledger }
@@ -15,7 +15,9 @@ import ./surface { Surface }
 pub fn summary(colony: Colony, hive: Hive, ranked: [Season]) -> Text {
   claim result.starts_with(advice(ranked[0]) + fit_note(colony, hive) + "\n")
 
-  tables = [ranking_table(ranked), condensation_table(ranked), coldest_day_table(colony, ranked)]
+  var tables: List<Text> = [ranking_table(ranked)]
+  if ranked[0].ledger is not none { tables.push(stores_table(ranked)) }
+  tables += [condensation_table(ranked), coldest_day_table(colony, ranked)]
   "{advice(ranked[0])}{fit_note(colony, hive)}\n{tables.join("\n")}"
 }
 
@@ -54,6 +56,14 @@ fn dated_rows(colony: Colony, season: Season) -> List<List<Text>> {
     date = season.date_of(index) else panic("the season is a record's")
     weather: List<Text> = ["{date}", degrees(spell.outdoor_c)]
     rows.push(weather + day_cells(colony, spell.day) + water_cells(spell.day))
+  }
+
+  if season.ledger is some(ledger) {
+    days_fed = ledger.runs_out() else ledger.left.size
+    rows[0].push("Left kg")
+    for index, left in ledger.left {
+      rows[index + 1].push(if index < days_fed { honey_kg(left) } else { "-" })
+    }
   }
 
   rows
@@ -149,6 +159,27 @@ fn ranking_table(ranked: [Season]) -> Text {
   }
 
   unicode.format_table(rows, [:right, :left, :right, :right, :right, :right, :left])
+}
+
+fn honey_kg(energy: Energy) -> Text { honey.kg_holding(energy).to_fixed(2) }
+
+fn stores_row(season: Season) -> List<Text> {
+  ledger = season.ledger else panic("every season has the plan's stores")
+  if ledger.runs_out() is some(index) {
+    when = if season.date_of(index) is some(date) { "{date}" } else { "in the season" }
+    return [season.name, "-", "-", short_kg(ledger), when]
+  }
+
+  left = ledger.left.last() else panic("a season has a day")
+  [season.name, honey_kg(ledger.lowest()), honey_kg(left), short_kg(ledger), "never"]
+}
+
+fn stores_table(ranked: [Season]) -> Text {
+  var rows: List<List<Text>> = [["Stores", "Lowest kg", "Left kg", "Short kg", "Runs out"]]
+  for season in ranked { rows.push(stores_row(season)) }
+
+  unicode.format_table(rows, [:left, :right, :right, :right, :left])
+    + "Brood isn't counted, so real bees need more.\n"
 }
 
 // A trace of water is enough to drip, so it's never rounded to nothing.
