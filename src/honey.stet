@@ -26,9 +26,24 @@ fn trillionths(figure: F64) -> i128 {
   (figure * 1e12).round().to_int() else panic("a weight or a heat is a finite amount")
 }
 
-pub fn energy_in(kg: F64) -> Energy { trillionths(kg) * joules_per_kg }
+// The claims go by these two, and not by the code below, so that a slip there can't change them.
+pub spec fn picojoules_in(kg: F64) -> Int { ((kg * 1e12).round().to_int() else 0) * 12_700_000 }
 
-pub fn energy_burned(heat: F64, days: Int) -> Energy { trillionths(heat) * 86_400 * days }
+pub spec fn picojoules_burned(heat: F64, days: Int) -> Int {
+  ((heat * 1e12).round().to_int() else 0) * 86_400 * days
+}
+
+pub fn energy_in(kg: F64) -> Energy {
+  claim result == picojoules_in(kg)
+
+  trillionths(kg) * joules_per_kg
+}
+
+pub fn energy_burned(heat: F64, days: Int) -> Energy {
+  claim result == picojoules_burned(heat, days)
+
+  trillionths(heat) * 86_400 * days
+}
 
 pub fn kg_holding(energy: Energy) -> F64 { F64(energy / joules_per_kg) / 1e12 }
 

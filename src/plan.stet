@@ -104,7 +104,12 @@ pub fn Plan.compare(self) -> List<Season> {
     }
   }
 
+  claim every solved in result {
+    solved.first_date == @first_date and solved.draws_on(@stores)
+  }
+
   claim ranking.is_best_first(result)
+  claim ranking.keeps_starving_below(result)
   claim ranking.keeps_ties_in_order(result, @setups.map(setup => setup.name))
   claim ranking.keeps_drips_below_dry(result)
   claim ranking.keeps_survivors_on_top(result)

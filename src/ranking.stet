@@ -81,6 +81,12 @@ pub spec fn keeps_survivors_on_top(ranked: [Season]) -> Bool {
   }
 }
 
+pub spec fn keeps_starving_below(ranked: [Season]) -> Bool {
+  every below in 0..ranked.size {
+    every above in 0..below { not (starves(ranked[above]) and survives(ranked[below])) }
+  }
+}
+
 // Of two dripping setups that are as deadly, and that both starve or both don't, one with 0.1 kg
 // more on its ceiling is never above the other. The prover takes the worst case of each rounding,
 // so this leaves it a milligram, and stops at 1,000 tonnes. A test covers that last milligram.
@@ -141,6 +147,7 @@ pub fn rank(seasons: [Season]) -> List<Season> {
   claim is_permutation(result, seasons)
   claim keeps_drips_below_dry(result)
   claim keeps_survivors_on_top(result)
+  claim keeps_starving_below(result)
   claim keeps_wetter_below(result)
   claim is_best_first(result)
   claim keeps_ties_in_order(result, seasons.map(season => season.name))

@@ -4,7 +4,7 @@ import time { Date }
 import ./cluster { State }
 import ./day { Day, OutdoorTemperature, Percent, Weather, Wintering }
 import ./honey { Energy }
-import ./stores { Ledger }
+import ./stores { Ledger, Stores }
 import ./surface { Surface }
 
 pub const seconds_a_day = 86_400.0
@@ -43,6 +43,19 @@ pub spec fn Season.is_of(self, wintering: Wintering, tally: [TallyRow]) -> Bool 
   }
 }
 
+pub spec fn burned_by(spells: [Spell], row: Int) -> Int {
+  spells[..=row].sum(spell => honey.picojoules_burned(spell.day.cluster.heat_w, spell.days))
+}
+
+// The season has a ledger just if there are stores, and after each spell it has all that the bees
+// have been given, less all that they've burned.
+pub spec fn Season.draws_on(self, stores: Stores?) -> Bool {
+  supply = stores else return @ledger is none
+  @ledger is some(ledger) and ledger.left.size == @spells.size and every row in 0..@spells.size {
+    ledger.left[row] == supply.given_by(@first_date, row) - burned_by(@spells, row)
+  }
+}
+
 // `given` is all the honey that the bees have been given by each row, if the plan has stores.
 pub fn solve(
   wintering: Wintering,
@@ -51,6 +64,13 @@ pub fn solve(
   given: List<Energy>? = none,
 ) -> Season {
   claim result.is_of(wintering, tally)
+  claim result.first_date == first_date
+  claim (result.ledger is none) == (given is none)
+  claim if given is some(so_far) and result.ledger is some(ledger) {
+    ledger.left.size == tally.size and every row in 0..tally.size {
+      ledger.left[row] == so_far[row] - burned_by(result.spells, row)
+    }
+  }
 
   // Every day of the tally is counted once.
   claim result.days_in(:loose) + result.days_in(:tight) + result.days_in(:beyond)

@@ -13,9 +13,26 @@ pub data Feed is Json { date: Date, honey_kg: Amount }
 
 pub data Stores is Json { honey_kg: Amount, feeds: List<Feed> = [] }
 
+spec fn fed_by(feeds: [Feed], first_date: Date?, row: Int) -> Int {
+  feeds.sum(feed => {
+    if first_date is some(first) and time.days_between(first, feed.date) <= row {
+      honey.picojoules_in(feed.honey_kg)
+    } else {
+      0
+    }
+  })
+}
+
+pub spec fn Stores.given_by(self, first_date: Date?, row: Int) -> Int {
+  honey.picojoules_in(@honey_kg) + fed_by(@feeds, first_date, row)
+}
+
 // All that the bees have been given by each row of the weather. A record has a row for each day
 // from its first date. A tally has no dates, and so no feeds.
 pub fn Stores.given(self, first_date: Date?, rows: Size) -> List<Energy> {
+  claim result.size == rows
+  claim every row in 0..rows { result[row] == @given_by(first_date, row) }
+
   List.filled_by(rows, row => {
     honey.energy_in(@honey_kg) + @feeds.sum(feed => {
       if feed.has_arrived(first_date, row) { honey.energy_in(feed.honey_kg) } else { 0 }
@@ -32,8 +49,14 @@ pub data Ledger { left: List<Energy> }
 
 // `given` is the total so far at each row, and `burned` is that row's alone.
 pub fn ledger(given: [Energy], burned: [Energy]) -> Ledger {
+  claim result.left.size == burned.size
+  claim every row in 0..burned.size { result.left[row] == given[row] - burned[..=row].sum() }
+
   var left = List<Energy>(), total: Energy = 0
   for row, energy in burned {
+    invariant total == burned[..row].sum() and left.size == row
+    invariant every done in 0..row { left[done] == given[done] - burned[..=done].sum() }
+
     total += energy
     left.push(given[row] - total)
   }
@@ -42,13 +65,26 @@ pub fn ledger(given: [Energy], burned: [Energy]) -> Ledger {
 }
 
 // The first row by whose end the bees have burned more than they've been given.
-pub fn Ledger.runs_out(self) -> Int? { @left.find_where(energy => energy < 0) }
+pub fn Ledger.runs_out(self) -> Int? {
+  claim (result is none) == every energy in @left { energy >= 0 }
+  claim if result is some(row) {
+    0 <= row < @left.size and @left[row] < 0 and every earlier in 0..row { @left[earlier] >= 0 }
+  }
+
+  @left.find_where(energy => energy < 0)
+}
 
 pub fn Ledger.lowest(self) -> Energy { @left.min() else panic("a season has a day") }
+
+spec fn hundredths(count: Int) -> Int { count * 127_000_000_000_000_000 }
 
 // The least extra honey at the start that would keep the bees from running out, in hundredths of a
 // kilogram.
 pub fn Ledger.short_hundredths(self) -> Int {
+  claim result >= 0
+  claim every energy in @left { energy + hundredths(result) >= 0 }
+  claim result == 0 or any energy in @left { energy + hundredths(result - 1) < 0 }
+
   lowest = @lowest()
   if lowest >= 0 { 0 } else { Int(-lowest.floor_div(honey.energy_in_a_hundredth)) }
 }
