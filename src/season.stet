@@ -4,7 +4,7 @@ import time { Date }
 import ./cluster { State }
 import ./day { Day, OutdoorTemperature, Percent, Weather, Wintering }
 import ./honey { Energy }
-import ./stores { Ledger, Stores }
+import ./stores { Feed, Ledger, Stores, a_top_up_is_there_by_its_deadline, hundredths }
 import ./surface { Surface }
 
 pub const seconds_a_day = 86_400.0
@@ -37,7 +37,7 @@ pub spec fn Season.is_of(self, wintering: Wintering, tally: [TallyRow]) -> Bool 
   @name == wintering.setup.name and @spells.size == tally.size and every i, row in tally {
     weather = Weather { outdoor_c: row.outdoor_c, humidity_percent: row.humidity_percent }
     @spells[i].days == row.days
-      and @spells[i].outdoor_c == row.outdoor_c
+      and identical(@spells[i].outdoor_c, row.outdoor_c)
       and wintering.solve(weather) returns _
       and identical(@spells[i].day, wintering.solve(weather))
   }
@@ -126,3 +126,55 @@ fn Season.total(self, rate: fn(Day) -> F64) -> F64 {
 pub fn Season.honey_kg(self) -> F64 { @total(day => honey.kg_per_second(day.cluster.heat_w)) }
 
 pub fn Season.water_kg(self, surface: Surface) -> F64 { @total(day => day.water_kg_s(surface)) }
+
+// The same days are gone through with `had`, and again with a top-up that comes by the day that
+// `had` runs out. What was short is enough, and 0.01 kg less isn't.
+pub proof fn feeding_what_is_short_is_just_enough(
+  unfed: Season,
+  had: Stores,
+  deadline: Int,
+  short: Int,
+  fed: Season,
+  more: Stores,
+  extra: [Feed],
+) {
+  require unfed.draws_on(had), fed.draws_on(more)
+  require identical(fed.spells, unfed.spells), fed.first_date == unfed.first_date
+  require unfed.ledger is some(ledger)
+    and ledger.runs_out() == deadline
+    and ledger.is_short_by(short)
+  require had.is_topped_up(more, extra, unfed.first_date, deadline)
+
+  claim short >= 1
+  claim if had.added(more, extra) >= hundredths(short) { fed.ledger?.runs_out() is none }
+  claim if had.added(more, extra) <= hundredths(short - 1) { fed.ledger?.runs_out() is not none }
+
+  if unfed.ledger is some(before) and fed.ledger is some(after) {
+    prove every row in 0..before.left.size {
+      after.left[row] >= before.left[row]
+        and if row >= deadline { after.left[row] == before.left[row] + had.added(more, extra) }
+    } by {
+      a_top_up_is_there_by_its_deadline(had, more, extra, unfed.first_date, deadline, row)
+    }
+  }
+}
+
+// A record is solved as a tally with a row for each day, so this makes the two agree. Neither dates
+// nor stores change a total.
+pub proof fn the_same_rows_give_the_same_totals(
+  a: Season,
+  b: Season,
+  wintering: Wintering,
+  tally: [TallyRow],
+) {
+  require a.is_of(wintering, tally), b.is_of(wintering, tally)
+
+  claim every state: State { a.days_in(state) == b.days_in(state) }
+  claim identical(a.honey_kg(), b.honey_kg())
+  claim every surface: Surface {
+    a.wet_days(surface) == b.wet_days(surface)
+      and identical(a.water_kg(surface), b.water_kg(surface))
+  }
+
+  prove identical(a.spells, b.spells)
+}

@@ -76,15 +76,65 @@ pub fn Ledger.runs_out(self) -> Int? {
 
 pub fn Ledger.lowest(self) -> Energy { @left.min() else panic("a season has a day") }
 
-spec fn hundredths(count: Int) -> Int { count * 127_000_000_000_000_000 }
+pub spec fn hundredths(count: Int) -> Int { count * 127_000_000_000_000_000 }
+
+pub spec fn Ledger.is_short_by(self, count: Int) -> Bool {
+  count >= 0
+    and every energy in @left { energy + hundredths(count) >= 0 }
+    and (count == 0 or any energy in @left { energy + hundredths(count - 1) < 0 })
+}
 
 // The least extra honey at the start that would keep the bees from running out, in hundredths of a
 // kilogram.
 pub fn Ledger.short_hundredths(self) -> Int {
-  claim result >= 0
-  claim every energy in @left { energy + hundredths(result) >= 0 }
-  claim result == 0 or any energy in @left { energy + hundredths(result - 1) < 0 }
+  claim @is_short_by(result)
 
   lowest = @lowest()
   if lowest >= 0 { 0 } else { Int(-lowest.floor_div(honey.energy_in_a_hundredth)) }
+}
+
+// A shortfall that's typed into the plan loses nothing by being a float.
+pub proof fn hundredths_are_read_exactly(count: Int) {
+  require 0 <= count <= 50_000
+
+  claim honey.picojoules_in(F64(count) / 100.0) == hundredths(count)
+}
+
+// `more` has all that these stores have, with perhaps more honey at the start, and the `extra`
+// feeds, which all arrive by this row.
+pub spec fn Stores.is_topped_up(
+  self,
+  more: Stores,
+  extra: [Feed],
+  first_date: Date?,
+  row: Int,
+) -> Bool {
+  honey.picojoules_in(more.honey_kg) >= honey.picojoules_in(@honey_kg)
+    and identical(more.feeds, @feeds + extra)
+    and every feed in extra {
+      first_date is some(first) and time.days_between(first, feed.date) <= row
+    }
+}
+
+pub spec fn Stores.added(self, more: Stores, extra: [Feed]) -> Int {
+  honey.picojoules_in(more.honey_kg)
+    - honey.picojoules_in(@honey_kg)
+    + extra.sum(feed => honey.picojoules_in(feed.honey_kg))
+}
+
+// A top-up takes nothing from any day, and it's all there from its deadline on.
+pub proof fn a_top_up_is_there_by_its_deadline(
+  stores: Stores,
+  more: Stores,
+  extra: [Feed],
+  first_date: Date?,
+  deadline: Int,
+  row: Int,
+) {
+  require stores.is_topped_up(more, extra, first_date, deadline)
+
+  claim more.given_by(first_date, row) >= stores.given_by(first_date, row)
+  claim if row >= deadline {
+    more.given_by(first_date, row) == stores.given_by(first_date, row) + stores.added(more, extra)
+  }
 }
