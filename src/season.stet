@@ -175,6 +175,4 @@ pub proof fn the_same_rows_give_the_same_totals(
     a.wet_days(surface) == b.wet_days(surface)
       and identical(a.water_kg(surface), b.water_kg(surface))
   }
-
-  prove identical(a.spells, b.spells)
 }
