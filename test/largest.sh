@@ -1,6 +1,7 @@
 #!/bin/sh
 # Compares 100 setups over a year in which every day has its own temperature, from the coldest
-# that's allowed to the warmest, and checks the spec's three rules in what's printed.
+# that's allowed to the warmest, and checks the spec's three rules in what's printed. It then does
+# the same year from a record, with stores and 10,000 feeds.
 set -eu
 
 awk 'BEGIN {
@@ -47,3 +48,50 @@ awk '
     exit failed || setups != 100 || days != 36600 || !has_dry || !has_dripped
   }
 ' out
+
+awk 'BEGIN {
+  split("31 29 31 30 31 30 31 31 30 31 30 31", days_in)
+  print "date,outdoor_c"
+  for (month = 1; month <= 12; month++) for (day = 1; day <= days_in[month]; day++) {
+    printf "2028-%02d-%02d,%f\n", month, day, -60 + i++ * 90 / 365
+  }
+}' > year.csv
+
+{
+  awk -F, 'NR > 1 { dates[NR - 2] = $1 } END {
+    print "{\"stores\": {\"honey_kg\": 10, \"feeds\": ["
+    for (i = 0; i < 10000; i++) {
+      printf "%s{\"date\": \"%s\", \"honey_kg\": 0.003}\n", (i ? "," : ""), dates[i * 7 % 366]
+    }
+    print "]},"
+  }' year.csv
+  sed '1s/^{//' plan.json
+} > fed.json
+
+"$PROGRAM" fed.json --weather year.csv --days > fed
+
+# Each setup's honey, day counts and water, whatever its rank.
+totals() {
+  awk '$2 ~ /^s[0-9]+$/ { print $2, $3, $4, $5, $6 } / kg in / { $1 = $1; print }' "$1" | sort
+}
+
+totals out > tally_totals
+totals fed | diff tally_totals -
+
+awk '
+  function wrong(what) { print what ": " $0; failed = 1 }
+
+  $2 ~ /^s[0-9]+$/ {
+    if (/starves/) starving++
+    if (!/not survivable/ && starving) wrong("this is below a setup that starves")
+    if (!/not survivable/) surviving++
+  }
+
+  $1 ~ /^s[0-9]+$/ && $5 ~ /^2028-/ { running_out++ }
+  NF == 14 && $1 ~ /^2028-/ { days++ }
+
+  END {
+    print surviving " survive, " starving " starve, " days " days"
+    exit failed || !surviving || !starving || running_out != starving || days != 36600
+  }
+' fed
