@@ -1,10 +1,13 @@
 #!/bin/sh
-# Runs the built program, $PROGRAM, on the example plan, on a wrong one and with a full disk.
+# Runs the built program, $PROGRAM, on the examples, on a wrong plan and with a full disk.
 set -eu
 examples=$(dirname "$0")/../examples
 
 "$PROGRAM" "$examples/backyard.json" > out
 diff "$examples/backyard.txt" out
+
+"$PROGRAM" "$examples/stores.json" --weather "$examples/winter.csv" > out
+diff "$examples/stores.txt" out
 
 code=0
 sed 's/15000/1/' "$examples/backyard.json" | "$PROGRAM" - > out 2> err || code=$?
