@@ -33,6 +33,7 @@ None.
 - In a record, blank lines, rows of empty cells and spaces around a cell are skipped. Cells that are
   missing from the end of a row are empty, and a row with more cells than the header is refused.
 - A record's header can't repeat a column that's read. The others may repeat, in any encoding.
+- A shortfall of more than 500 kg has to be given as several feeds.
 - If the record and the plan both have a mistake, the record's is reported.
 - Bees that can't fit in the hive at the packing limit are refused, and a loose ball never takes more
   than the hive's volume.

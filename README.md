@@ -1,11 +1,13 @@
 # Heat of a Winter Cluster
 
 `huddle` works out how tightly wintering bees must huddle and how much honey they burn. It ranks
-hive wraps and vents over a season, and shows which surface would collect condensation.
+hive wraps and vents over a season, and shows which surface would collect condensation. Given
+the hive's stores, it says whether the bees run out, when, and how much to feed.
 
     stet release -o out/huddle                  # builds it
     out/huddle examples/backyard.json
     out/huddle examples/backyard.json --days    # also each setup at every temperature
+    out/huddle examples/stores.json --weather examples/winter.csv
 
 ```text
 Best: foam box. It burns 8.05 kg of honey and keeps the ceiling dry.
@@ -37,13 +39,14 @@ foam walls               tight       12.1    100%     -7.4       81%        1.8 
 
 A day is **loose** if shrinking the ball keeps the bees warm, **tight** if it's at its limit and
 they must make more heat, and **beyond** their capacity if their maximum isn't enough. A setup is
-survivable if it has no such day, which doesn't say whether the bees have that much honey. "Packed"
-is the share of the packing limit.
+survivable if it has no such day and doesn't starve. If the plan has no stores, that doesn't say
+whether the bees have that much honey. "Packed" is the share of the packing limit.
 
-Setups go by fewest days beyond capacity, then a dry ceiling, then least water on the ceiling over
-the season, then least honey to the gram, and then the plan's order. Ceiling water is compared in
-whole steps of 0.1 kg, rounded down from the unrounded total. So honey decides between 0.003 kg and
-0.04 kg, and 0.14 kg comes after both. Water on the walls or the floor doesn't count.
+Setups go by fewest days beyond capacity, then not starving, then a dry ceiling, then least water on
+the ceiling over the season, then least honey to the gram, and then the plan's order. Ceiling water
+is compared in whole steps of 0.1 kg, rounded down from the unrounded total. So honey decides
+between 0.003 kg and 0.04 kg, and 0.14 kg comes after both. Water on the walls or the floor doesn't
+count.
 
 If the ball at the packing limit is wider than the least of the hive's width, depth and height, this
 comes directly under the report's first line. It changes no figure or rank, and doesn't depend on the
@@ -51,9 +54,9 @@ tally. The two are compared unrounded, so they may print the same.
 
     Note: the tightest ball is 24.3 cm across, and the hive allows 18.0 cm. Real bees may burn more honey.
 
-It exits with 1 for a mistake in the plan, 2 for a wrong command line or a file that can't be read,
-and 3 if it can't write the report. A closed pipe, as with `| head`, ends it quietly with 141. Give
-`-` as the plan to read standard input.
+It exits with 1 for a mistake in the plan or the record, 2 for a wrong command line or a file that
+can't be read, and 3 if it can't write the report. A closed pipe, as with `| head`, ends it quietly
+with 141. Give `-` as the plan to read standard input.
 
 ## The plan
 Copy [examples/backyard.json](examples/backyard.json) and change it. A field with a default can be
@@ -80,9 +83,59 @@ left out.
 | each of `tally` | `outdoor_c` | a day's mean temperature | -60 to 30 | |
 | | `days` | how many days had it | 1 to 366 in all | |
 | | `humidity_percent` | as a weather report gives it | 0 to 100 | 80 |
+| `stores`, if given | `honey_kg` | what the bees start with | 0 to 500 | |
+| | `feeds` | a list, in any order | | none |
+| each of `feeds` | `date` | the day at whose start it arrives | one of the record's | |
+| | `honey_kg` | how much | 0 to 500 | |
 | a layer | `mm` | thickness | 0.1 to 500 | |
 | | `material` | softwood, plywood, eps, xps, polyiso, wool, cork, shavings or straw | | |
 | | `w_per_mk` | conductivity, in place of `material` | 0.005 to 250 | |
+
+## A weather record
+`--weather FILE` takes the season from a CSV file in place of the tally, which may then be left out.
+[examples/winter.csv](examples/winter.csv) is a made-up winter.
+
+    date,outdoor_c,humidity_percent
+    2027-01-01,-3.5,70
+    2027-01-02,-12,
+
+The header names `date`, `outdoor_c` and perhaps `humidity_percent`, in any order, and other columns
+are ignored. The ranges are the tally's, and a missing or empty humidity is 80. There are 1 to 366
+rows, dated YYYY-MM-DD, each the day after the one before. Quoted cells, CR LF and a byte order mark
+are fine. A mistake is reported with its file and line. With a record, `--days` goes by date.
+
+## Stores and feeds
+[examples/stores.json](examples/stores.json) has this. Feeds need a record, and may share a date.
+
+    "stores": { "honey_kg": 7, "feeds": [{ "date": "2027-02-01", "honey_kg": 2.5 }] }
+
+A setup **starves** on the first day by whose end it has burned more than it's been given, and a
+later feed doesn't save it. The remaining days are still counted, so its honey is the whole
+season's. With a tally, it starves if the season's honey exceeds the stores. This table follows the
+ranking:
+
+```text
+Stores              Lowest kg  Left kg  Short kg  Runs out
+foam box                 1.47     1.47      0.00  never
+foam box, top vent       0.35     0.35      0.00  never
+foam walls               0.84     0.84      0.00  never
+foam lid                    -        -      0.96  2027-03-13
+bare, wide open             -        -      4.31  2027-01-17
+bare                        -        -      1.63  2027-03-04
+Brood isn't counted, so real bees need more.
+```
+
+Lowest is the least at any day's end, and Left is at the season's end. Short is the least extra
+honey that would keep it from starving, rounded up to 0.01 kg, and can be fed as late as the start
+of the day that it runs out. With a tally, that day is "in the season". With a record, `--days` gets
+a last column, `Left kg`, which is "-" from the day that it starves. If the top setup starves but
+has no day beyond capacity, the report begins like this, and the exit code is still 0:
+
+    No setup is survivable without feeding. Best if fed: foam lid. It needs 3.84 kg more by 2027-01-22.
+
+Starving doesn't go by the printed figures. Kilograms and watts are taken to twelve decimal places,
+and added up exactly. These figures are for comparing setups, and **not for deciding how little
+honey to leave.**
 
 ## The model
 Each day is a steady state, in which these all hold at once:
@@ -112,25 +165,36 @@ Proved of the comparison, for every plan:
   resting heat is enough, and is all that the bees make. On a tight day, they're packed to the limit
   and make just the heat that they need, which is above resting and within their maximum. On a day
   beyond their capacity, they're packed to the limit and make their maximum, which isn't enough.
-- A setup is survivable just when the bees can make the heat that they need on every day.
+- A setup is survivable just when it doesn't starve, and the bees can make the heat that they need
+  on every day.
+- A setup starves just when the plan has stores and, by the end of some day, it has burned more than
+  it's been given. It runs out on the first such day, and Short is the least number of hundredths of
+  a kilogram that covers every day.
+- If what a setup is short is added at the start, or fed by the day that it runs out, it doesn't
+  starve. With 0.01 kg less, it does.
+- A record's days take the tally's place as they were read, and give the same day counts, honey and
+  water as a tally with those rows.
 - A setup that drips from the ceiling is never ranked above a survivable one whose ceiling stays dry.
-- A setup that isn't survivable is never ranked above one that is.
-- The order is by fewest days beyond capacity, then a dry ceiling, then least ceiling water in whole
-  steps of 0.1 kg, then least honey to the gram. Setups that tie keep the plan's order.
-- Of two dripping setups with the same days beyond capacity, one whose ceiling collects at least
-  0.1 kg more is never ranked above the other. The proof allows a milligram for rounding, and stops
-  at 1,000 tonnes. That last milligram is only tested.
+- A setup that isn't survivable is never ranked above one that is. So one that starves is never
+  above a survivable one.
+- The order is by fewest days beyond capacity, then not starving, then a dry ceiling, then least
+  ceiling water in whole steps of 0.1 kg, then least honey to the gram. Setups that tie keep the
+  plan's order.
+- Of two dripping setups with the same days beyond capacity, that both starve or both don't, one
+  whose ceiling collects at least 0.1 kg more is never ranked above the other. The proof allows a
+  milligram for rounding, and stops at 1,000 tonnes. That last milligram is only tested.
 
 Also proved of the report:
-- A setup's verdict says "not survivable" just when it has a day beyond capacity, and "drips" just
-  when it has a day with water on the ceiling.
+- A setup's verdict says "not survivable" just when it has a day beyond capacity or starves,
+  "starves" follows that just when it starves, and it ends in "drips" just when it has a day with
+  water on the ceiling.
 - The note follows the advice just when the tightest ball is wider than a side of the hive. Its two
   figures are only tested.
 
-The proofs start from a plan that has been read, and apart from those two they stop before the
-report. They take the hive's temperature and the water on its ceiling as the solver finds them.
-They show that the code keeps to the model's formulas for the heat needed and the honey burned, and
-not that real bees do. They cover runs that finish, and don't rule out a crash.
+The proofs start from a plan and a record that have been read, and apart from those two they stop
+before the report. They take the hive's temperature and the water on its ceiling as the solver finds
+them. They show that the code keeps to the model's formulas for the heat needed and the honey
+burned, and not that real bees do. They cover runs that finish, and don't rule out a crash.
 
 Only tested:
 - **The physics** that finds the hive's temperature, airflow and wet surfaces, a loose ball's exact
@@ -138,8 +202,13 @@ Only tested:
   and water must be accounted for, the hive must collect no more water than the honey gives off, and
   the outdoor air, the draft and each surface must follow their own laws.
 - **Reading the plan,** with each range, default and material, and names that look the same.
+- **Reading the record,** with its columns, dates and ranges, and the line of each mistake.
 - **Printing the report,** including the advice, the days shown for each state, the condensation
   totals, the humidity and the choice of the coldest day. Whole reports are compared with saved
   ones, and the spec's three rules and the note are read back from the reports of generated plans.
+- **Printing the stores,** with Lowest, Left, Short and the date. For generated winters, the table is
+  compared with a plain day-by-day count, and what it calls short is fed back in, with and without
+  the last 0.01 kg.
 
-Checked as the plan is read: its ranges, that its names differ, and that the bees fit in the hive.
+Checked as the plan is read: its ranges, that its names differ, that the bees fit in the hive, and
+that each feed is on one of the record's dates.
