@@ -1,7 +1,10 @@
 # Notes
 
 ## Open questions about the spec
-None.
+- Should a cheaper setup ever beat a drier one? The ticket on costs puts survivable setups cheapest
+  first. Rules 3 and 7 forbid that if the cheaper one drips and the other is dry, or if its ceiling
+  collects at least 0.1 kg more. The ticket doesn't name those rules, so they hold, and cost decides
+  the rest. So "Best" isn't always the cheapest.
 
 ## Rules that must always hold
 1. Every day in my tally is counted once: as loose, as tight or as beyond the bees' capacity.
@@ -18,6 +21,8 @@ None.
     less, it does.
 11. A setup that starves is never ranked above a survivable one.
 12. A record gives the same day counts, honey and water as a tally with a row for each of its days.
+13. Prices and costs never change a setup's day counts, honey, water, stores or verdict.
+14. Raising one setup's cost never moves it up the ranking.
 
 ## Other rules that a user would notice
 - Survivable means no day beyond capacity, and not starving. A plan without stores never starves.
@@ -25,6 +30,10 @@ None.
   with exactly nothing isn't starving, and a later feed doesn't save it.
 - Any water or frost on the ceiling is a drip, however little. Wet walls or a wet floor aren't.
 - A survivable setup that drips is above a dry one that kills the colony.
+- With a price, each place goes to the cheapest survivable setup that rules 3 and 7 allow there. For
+  that, ceilings are compared by their unrounded difference, and not in steps of 0.1 kg.
+- A total cost is rounded once, to the nearest hundredth, and that figure is both printed and
+  compared. One that's just halfway, such as 1.005, may be rounded either way.
 - The equations, units, ranges and exit codes are those in README.md.
 - A day beyond capacity burns honey at the maximum rate, and the rest of the season is still counted.
 - Tally rows may repeat a temperature and come in any order. A row of 0 days counts for nothing.
