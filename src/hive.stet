@@ -2,6 +2,7 @@
 import json { Json }
 import unicode
 import ./air
+import ./money { Money }
 import ./surface { Panel, Surface }
 
 type Length = F64 where 5.0 <= it <= 200.0
@@ -60,6 +61,7 @@ pub data Setup is Json {
   ceiling: List<Layer> = [],
   walls: List<Layer> = [],
   floor: List<Layer> = [],
+  cost: Money? = none,  // What the keeper would spend on it for this season.
 }
 
 fn Layer.resistance(self) -> F64 {

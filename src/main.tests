@@ -461,3 +461,31 @@ test "feeding what's printed as short, by the date that's printed, is just enoug
     }
   })
 }
+
+// The example plan, with a cost for each setup that has a small entrance.
+fn with_cost(cost: Str) -> Text {
+  backyard.utf8_lossy().replace(`"entrance_cm2": 10,`, "\"entrance_cm2\": 10, \"cost\": {cost},")
+}
+
+fn with_price(source: Str, price: Str) -> Text {
+  source.replace(`"tally"`, "\"honey_price_per_kg\": {price}, \"tally\"")
+}
+
+test "a cost needs a price, even a cost of 0, with a tally or a record" with scenarios {
+  source = with_cost(each("0", "6"))
+  with_tool(() => {
+    refused = refusal("the plan has a cost, which needs a honey_price_per_kg")
+    expect run_command("-", input: source) == refused
+    expect run_with_record(source, new_year_week) == refused
+    expect run_with_record(with_price(source, "0"), new_year_week).exit_code == 0
+  })
+}
+
+test "a cost or a price that's out of range is reported by its line" with scenarios {
+  with_tool(() => {
+    expect run_command("-", input: with_price(with_cost("-1"), "8"))
+      == refusal("line 10: setups[2].cost must be 0.0 to 1000000.0")
+    expect run_with_record(with_price(with_cost("6"), "1000001"), new_year_week)
+      == refusal("line 21: honey_price_per_kg must be 0.0 to 1000000.0")
+  })
+}

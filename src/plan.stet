@@ -5,6 +5,7 @@ import time { Date }
 import ./cluster { Colony }
 import ./day { Wintering }
 import ./hive { Hive, Setup }
+import ./money { Money }
 import ./ranking
 import ./record { Record }
 import ./season { Season, TallyRow }
@@ -26,12 +27,15 @@ pub data Plan {
   setups: Setups,
   tally: Tally,
   stores: Stores? = none,
+  honey_price_per_kg: Money? = none,
   first_date: Date? = none,  // Set if the tally is a weather record's.
 }
   where colony.confined_to(hive.volume_cm3()) is not none,
     "has more bees than fit in the hive at tightest_bees_per_cm3",
     first_date is not none or (stores?.feeds.is_empty() else true),
-    "has feeds, which need a weather record"
+    "has feeds, which need a weather record",
+    honey_price_per_kg is not none or setups.all(setup => setup.cost is none),
+    "has a cost, which needs a honey_price_per_kg"
 
 pub Plan is Json { skip first_date }
 
@@ -42,9 +46,12 @@ data PlanForRecord {
   setups: Setups,
   tally: Tally? = none,
   stores: Stores? = none,
+  honey_price_per_kg: Money? = none,
 }
   where colony.confined_to(hive.volume_cm3()) is not none,
-    "has more bees than fit in the hive at tightest_bees_per_cm3"
+    "has more bees than fit in the hive at tightest_bees_per_cm3",
+    honey_price_per_kg is not none or setups.all(setup => setup.cost is none),
+    "has a cost, which needs a honey_price_per_kg"
 
 PlanForRecord is Json
 
@@ -75,6 +82,7 @@ pub fn read_with_record(source: [u8], record: Record) -> Plan {
     setups: written.setups,
     tally: record.tally,
     stores: written.stores,
+    honey_price_per_kg: written.honey_price_per_kg,
     first_date: record.first_date,
   }
 }
@@ -152,7 +160,8 @@ pub fn Plan.compare(self) -> List<Season> {
   colony = @colony.confined_to(@hive.volume_cm3()) else panic("a plan's bees fit in its hive")
   given = @stores?.given(@first_date, @tally.size)
   seasons = @setups.map(setup => {
-    season.solve(Wintering { colony, hive: @hive, setup }, @tally, @first_date, given)
+    wintering = Wintering { colony, hive: @hive, setup }
+    season.solve(wintering, @tally, @first_date, given, @honey_price_per_kg)
   })
 
   prove seasons.all_distinct(solved => solved.name)

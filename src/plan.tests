@@ -196,7 +196,8 @@ const roomy = """
       "mantle_c": 10, "mantle_loss_w_per_m2k": 5},
     "hive": \{"width_cm": 99, "depth_cm": 99, "height_cm": 99, "wind_m_s": 1,
       "walls": \{"mm": 19, "w_per_mk": 1}},
-    "setups": [\{"entrance_cm2": 10, "top_vent_cm2": 1, "name": "only"}],
+    "setups": [\{"entrance_cm2": 10, "top_vent_cm2": 1, "cost": 1, "name": "only"}],
+    "honey_price_per_kg": 1,
     "tally": [\{"outdoor_c": 0, "humidity_percent": 50, "days": 1}]
   }
   """
@@ -233,6 +234,8 @@ test "each field takes the range that README.md gives, and no more" {
     ("top_vent_cm2", 0.0, 2000.0, 1e-4),
     ("outdoor_c", -60.0, 30.0, 1e-4),
     ("humidity_percent", 0.0, 100.0, 1e-4),
+    ("cost", 0.0, 1_000_000.0, 1e-4),
+    ("honey_price_per_kg", 0.0, 1_000_000.0, 1e-4),
   )
 
   expect accepts(field, lowest) and accepts(field, highest)

@@ -1,6 +1,7 @@
 import time { Date }
 import ./day { OutdoorTemperature, Percent }
 import ./hive { Setup }
+import ./money { Money }
 import ./plan { Plan }
 import ./samples { dry, just_fed, spell, starved, wet }
 import ./season { TallyRow }
@@ -105,16 +106,22 @@ test "the printed report keeps the rules for any plan" (
   hive: Hive,
   wraps: [Setup; 3],
   weather: [(OutdoorTemperature, Percent, Days); 3],
+  honey_price_per_kg: Money?,
 ) {
   if bees.confined_to(hive.volume_cm3()) is none { return }  // Such a plan is refused.
-  setups = List.filled_by(3, i => Setup { ..wraps[i], name: "s{i}" })
+  setups = List.filled_by(3, i => {
+    // A cost without a price is refused too.
+    cost = if honey_price_per_kg is none { none } else { wraps[i].cost }
+    Setup { ..wraps[i], name: "s{i}", cost }
+  })
+
   tally = weather.map(((outdoor_c, humidity_percent, days)) => TallyRow {
     outdoor_c,
     humidity_percent,
     days,
   })
 
-  ranked = Plan { colony: bees, hive, setups, tally }.compare()
+  ranked = Plan { colony: bees, hive, setups, tally, honey_price_per_kg }.compare()
   report = "{summary(bees, hive, ranked)}{every_day(bees, ranked)}"
   expect not report.contains("NaN") and not report.contains("Infinity")
 

@@ -4,6 +4,7 @@ import time { Date }
 import ./cluster { State }
 import ./day { Day, OutdoorTemperature, Percent, Weather, Wintering }
 import ./honey { Energy }
+import ./money { Cents, Money }
 import ./stores { Feed, Ledger, Stores, a_top_up_is_there_by_its_deadline, hundredths }
 import ./surface { Surface }
 
@@ -27,8 +28,9 @@ pub data Spell { outdoor_c: F64, days: DayCount, day: Day }
 pub data Season {
   name: Text,
   spells: List<Spell>,
-  first_date: Date? = none,  // With a weather record, the spells are its days, in order from this.
-  ledger: Ledger? = none,    // With stores, what's left after each spell.
+  first_date: Date? = none,   // With a weather record, the spells are its days, in order from this.
+  ledger: Ledger? = none,     // With stores, what's left after each spell.
+  total_cost: Cents? = none,  // With a price, what the setup and all its honey cost.
 }
 
 // The season has this setup's name, and a spell for each row of the tally, which is that row's
@@ -62,6 +64,7 @@ pub fn solve(
   tally: [TallyRow],
   first_date: Date? = none,
   given: List<Energy>? = none,
+  price_per_kg: Money? = none,
 ) -> Season {
   claim result.is_of(wintering, tally)
   claim result.first_date == first_date
@@ -101,7 +104,12 @@ pub fn solve(
     )
   })
 
-  Season { name: wintering.setup.name, spells, first_date, ledger }
+  var solved = Season { name: wintering.setup.name, spells, first_date, ledger }
+  if price_per_kg is some(price) {
+    solved.total_cost = money.total_cost(wintering.setup.cost else 0.0, price, solved.honey_kg())
+  }
+
+  solved
 }
 
 // Returns none if the weather came from a tally.

@@ -18,6 +18,16 @@ test "honey and water add up over the days" {
   expect solve(wintering_with(bare), [row(-10.0, 100)]).water_kg(:walls).is_near(4.89, 0.03)
 }
 
+test "with a price, the total is the setup's cost and all the season's honey" {
+  // A loose cluster burns 4.4901 kg in 100 days, and the stores don't limit what's paid for.
+  tally = [row(10.0, 100)]
+  wrapped = wintering_with(Setup { ..bare, cost: 2.5 })
+  expect solve(wrapped, tally, given: [0], price_per_kg: 1000.0).total_cost == 449_258
+  expect solve(wintering_with(bare), tally, price_per_kg: 1000.0).total_cost == 449_008
+  expect solve(wrapped, tally, price_per_kg: 0.0).total_cost == 250
+  expect solve(wintering_with(bare), tally).total_cost is none
+}
+
 test "only the days that wet a surface count for it" {
   season = solve(wintering_with(bare), [row(10.0, 7), row(-10.0, 20)])
   expect season.wet_days(:ceiling) == 20
