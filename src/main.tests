@@ -489,3 +489,11 @@ test "a cost or a price that's out of range is reported by its line" with scenar
       == refusal("line 21: honey_price_per_kg must be 0.0 to 1000000.0")
   })
 }
+
+test "a price adds the total to the advice and the ranking, and to no other table" with scenarios {
+  expect_saved_report("dear_honey", "- --days")
+}
+
+test "setups that starve show their totals, but don't go by them" with scenarios {
+  expect_saved_report("priced_and_starving")
+}

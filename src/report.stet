@@ -86,13 +86,13 @@ fn advice(best: Season) -> Text {
     " and keeps the ceiling dry"
   }
 
-  "Best: {best.name}. It burns {best.honey_kg().to_fixed(2)} kg of honey{ceiling}.\n"
+  cost = if best.total_cost is some(total) { " Total cost: {two_places(total)}." } else { "" }
+  "Best: {best.name}. It burns {best.honey_kg().to_fixed(2)} kg of honey{ceiling}.{cost}\n"
 }
 
-fn short_kg(ledger: Ledger) -> Text {
-  hundredths = ledger.short_hundredths()
-  "{hundredths / 100}.{(hundredths % 100).zero_pad(2)}"
-}
+fn two_places(hundredths: Int) -> Text { "{hundredths / 100}.{(hundredths % 100).zero_pad(2)}" }
+
+fn short_kg(ledger: Ledger) -> Text { two_places(ledger.short_hundredths()) }
 
 // This goes by the keeper's figures, and not by the code's helpers, so that a slip in those can't
 // change it too.
@@ -158,7 +158,18 @@ fn ranking_table(ranked: [Season]) -> Text {
     ])
   }
 
-  unicode.format_table(rows, [:right, :left, :right, :right, :right, :right, :left])
+  var alignments: List<unicode.Align> = [:right, :left, :right, :right, :right, :right, :left]
+  if ranked[0].total_cost is not none {
+    after_honey = 3
+    alignments.insert(after_honey, :right)
+    rows[0].insert(after_honey, "Total cost")
+    for index, season in ranked {
+      total = season.total_cost else panic("every season has the plan's price")
+      rows[index + 1].insert(after_honey, two_places(total))
+    }
+  }
+
+  unicode.format_table(rows, alignments)
 }
 
 fn honey_kg(energy: Energy) -> Text { honey.kg_holding(energy).to_fixed(2) }

@@ -55,6 +55,15 @@ test "the advice says how much to feed and by when, if feeding is all that's nee
     == "No setup is survivable: each has days beyond the bees' capacity.\n"
 }
 
+test "the total cost is added to advice that names the best setup, and to no other" {
+  season = Season { name: "a", spells: [spell(9, :tight, each(dry, wet), 10.0)] }
+  expect advice(Season { ..season, total_cost: 123_405 })
+    == advice(season).trim_end() + " Total cost: 1234.05.\n"
+
+  lost = each(starved(season), Season { ..season, spells: [spell(1, :beyond, dry, 10.0)] })
+  expect advice(Season { ..lost, total_cost: 123_405 }) == advice(lost)
+}
+
 test "of the rows that tie for the coldest day, the first that came is shown" {
   (first_c, later_c) = each((-9.0, -9.0), (0.0, -0.0), (-0.0, 0.0))
   spells = [
@@ -128,7 +137,9 @@ test "the printed report keeps the rules for any plan" (
   lines = lines_of(report).filter(line => not line.starts_with("Note: "))
   var has_dripped = false, has_killed = false
   for line in lines[3..6] {
-    days = line.words().list()[3..6].map(cell => cell.to_int() else panic("days are whole"))
+    first = if honey_price_per_kg is none { 3 } else { 4 }
+    days =
+      line.words().list()[first..first + 3].map(cell => cell.to_int() else panic("days are whole"))
     expect days.sum() == tally.sum(row => row.days)
 
     kills = line.contains("not survivable")
