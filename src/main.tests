@@ -5,6 +5,7 @@ import server/scenarios { CommandResult, run_command, start_command, write_file 
 import ./cluster { Colony }
 import ./day { OutdoorTemperature, Percent, Weather }
 import ./hive { Hive, Setup }
+import ./money { Money }
 import ./plan { Plan }
 import ./samples
 import ./season { TallyRow }
@@ -496,4 +497,68 @@ test "a price adds the total to the advice and the ranking, and to no other tabl
 
 test "setups that starve show their totals, but don't go by them" with scenarios {
   expect_saved_report("priced_and_starving")
+}
+
+test "a lid that costs less in all beats a box that saves honey" with scenarios {
+  expect_saved_report("lid_is_cheapest")
+}
+
+test "totals that print the same go by honey and then the plan, at a price of 0" with scenarios {
+  expect_saved_report("tied_totals")
+}
+
+test "the cheapest setup is last if it starves, and every table follows" with scenarios {
+  expect_saved_report_with_record("cheapest_starves", new_year_week)
+}
+
+test "setups that cost nothing but drip stay below dry ones, and below drier ones" with scenarios {
+  with_tool(() => {
+    lines = run_command("-", input: with_price(with_cost("500"), "8")).stdout.lines()
+    expect lines[3..9].map(line => line.words().list().join(" ")) == [
+      "1 foam box 8.05 564.38 75 76 0 dry ceiling",
+      "2 foam box, top vent 9.00 571.99 75 76 0 dry ceiling",
+      "3 foam lid 9.99 579.91 75 76 0 dry ceiling",
+      "4 bare, wide open 12.96 103.66 37 114 0 drips",
+      "5 bare 10.60 84.81 37 114 0 drips",
+      "6 foam walls 8.59 568.72 75 76 0 drips",
+    ]
+  })
+}
+
+// The words of each line after the advice, without ranks or totals, in no particular order.
+fn figures_in(report: Str) -> List<Text> {
+  var lines = report.replace("Total cost", "").lines()[1..].map(line => line.words().list())
+  for edit words in lines {
+    if words is ["1" | "2", ..] {
+      if report.contains("Total cost") { _ = words.remove(3) }
+      _ = words.remove(0)
+    }
+  }
+
+  lines.map(words => words.join(" ")).sorted()
+}
+
+test "prices and costs change no other figure or verdict" (
+  days: Days,
+  start: Grams,
+  feeds: Feeds,
+  money: [Money; 3],
+) with scenarios {
+  setups: List<Setup> = [samples.bare, Setup { ..samples.foam_lid, name: "lid" }]
+  stores = stores_of(days, start, feeds)
+  unpriced = Plan { ..sample_plan(days), setups, stores, first_date: date_of_day(0) }
+  priced = Plan {
+    ..unpriced,
+    setups: List.filled_by(2, i => Setup { ..setups[i], cost: money[i] }),
+    honey_price_per_kg: money[2],
+  }
+
+  with_tool(() => {
+    reports = [unpriced, priced].map(written => {
+      run_with_record(json.encode(written), record_of(days), "--days").stdout
+    })
+
+    expect reports[1].contains("Total cost")
+    expect figures_in(reports[1]) == figures_in(reports[0])
+  })
 }

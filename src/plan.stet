@@ -2,6 +2,7 @@
 import json { Json }
 import scan
 import time { Date }
+import ./cheapest
 import ./cluster { Colony }
 import ./day { Wintering }
 import ./hive { Hive, Setup }
@@ -176,5 +177,6 @@ pub fn Plan.compare(self) -> List<Season> {
     }
   }
 
-  ranking.rank(seasons)
+  ranked = ranking.rank(seasons)
+  if @honey_price_per_kg is none { ranked } else { cheapest.rank(ranked) }
 }
