@@ -7,9 +7,7 @@ fn priced(name: Str, ceiling_kg: F64, total_cost: Cents, state: State = :tight) 
   Season { name, spells: [spell(1, state, ceiling_kg / 86_400.0, 10.0)], total_cost }
 }
 
-fn ranked_names(seasons: [Season]) -> Text {
-  rank(ranking.rank(seasons)).map(season => season.name).join(", ")
-}
+fn ranked_names(seasons: [Season]) -> Text { rank(seasons).map(season => season.name).join(", ") }
 
 fn expect_order(seasons: [Season], expected: Str) {
   expect ranked_names(seasons) == expected
@@ -78,7 +76,7 @@ test "the order matches a plain model" (field: Field) {
     expected.push(waiting.remove(next))
   }
 
-  expect rank(unpriced) == expected + unpriced.filter(season => not is_survivable(season))
+  expect rank(seasons_of(field)) == expected + unpriced.filter(season => not is_survivable(season))
 }
 
 test "raising a setup's cost never moves it up" (field: Field, rise: Small) {
@@ -91,5 +89,5 @@ test "raising a setup's cost never moves it up" (field: Field, rise: Small) {
 }
 
 fn place_of(name: Str, seasons: [Season]) -> Int {
-  rank(ranking.rank(seasons)).find_where(season => season.name == name) else panic("it's ranked")
+  rank(seasons).find_where(season => season.name == name) else panic("it's ranked")
 }

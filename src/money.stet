@@ -6,7 +6,13 @@ pub type Money = F64 where 0.0 <= it <= 1_000_000.0
 // tie just when they print the same.
 pub type Cents = Int
 
+pub spec fn is_total(total: Int, cost: F64, price_per_kg: F64, honey_kg: F64) -> Bool {
+  ((cost + price_per_kg * honey_kg) * 100.0).round().to_int() == total
+}
+
 pub fn total_cost(cost: Money, price_per_kg: Money, honey_kg: F64) -> Cents {
+  claim is_total(result, cost, price_per_kg, honey_kg)
+
   ((cost + price_per_kg * honey_kg) * 100.0).round().to_int()
     else panic("a season's honey is a finite amount")
 }

@@ -110,6 +110,7 @@ pub fn Plan.compare(self) -> List<Season> {
   claim @colony.confined_to(@hive.volume_cm3()) is some(bees) and every setup in @setups {
     any solved in result {
       solved.is_of(Wintering { colony: bees, hive: @hive, setup }, @tally)
+        and solved.is_priced_at(@honey_price_per_kg, setup.cost)
     }
   }
 
@@ -117,9 +118,14 @@ pub fn Plan.compare(self) -> List<Season> {
     solved.first_date == @first_date and solved.draws_on(@stores)
   }
 
-  claim ranking.is_best_first(result)
+  claim if @honey_price_per_kg is none {
+    ranking.is_best_first(result)
+      and ranking.keeps_ties_in_order(result, @setups.map(setup => setup.name))
+  } else {
+    cheapest.is_cheapest_first(result, @setups.map(setup => setup.name))
+  }
+
   claim ranking.keeps_starving_below(result)
-  claim ranking.keeps_ties_in_order(result, @setups.map(setup => setup.name))
   claim ranking.keeps_drips_below_dry(result)
   claim ranking.keeps_survivors_on_top(result)
   claim ranking.keeps_wetter_below(result)
@@ -177,6 +183,5 @@ pub fn Plan.compare(self) -> List<Season> {
     }
   }
 
-  ranked = ranking.rank(seasons)
-  if @honey_price_per_kg is none { ranked } else { cheapest.rank(ranked) }
+  if @honey_price_per_kg is none { ranking.rank(seasons) } else { cheapest.rank(seasons) }
 }

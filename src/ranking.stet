@@ -52,7 +52,7 @@ spec fn deadly_days(season: Season) -> Int {
   season.spells.sum(spell => if spell.day.cluster.state is :beyond { spell.days } else { 0 })
 }
 
-spec fn ceiling_kg(season: Season) -> F64 {
+pub spec fn ceiling_kg(season: Season) -> F64 {
   season.spells.sum(spell => spell.day.ceiling.water_kg_s * 86_400.0 * F64(spell.days))
 }
 
@@ -125,15 +125,18 @@ pub spec fn is_best_first(ranked: [Season]) -> Bool {
   }
 }
 
+pub spec fn is_listed_before(a: Season, b: Season, names: [Text]) -> Bool {
+  any later in 0..names.size {
+    names[later] == b.name and any earlier in 0..later { names[earlier] == a.name }
+  }
+}
+
 // Setups that tie are in the order that their names have in `names`.
 pub spec fn keeps_ties_in_order(ranked: [Season], names: [Text]) -> Bool {
   every below in 0..ranked.size {
     every above in 0..below {
       if is_no_worse(ranked[below], ranked[above]) {
-        any later in 0..names.size {
-          names[later] == ranked[below].name
-            and any earlier in 0..later { names[earlier] == ranked[above].name }
-        }
+        is_listed_before(ranked[above], ranked[below], names)
       }
     }
   }

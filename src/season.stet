@@ -58,6 +58,13 @@ pub spec fn Season.draws_on(self, stores: Stores?) -> Bool {
   }
 }
 
+// The season has a total just if there's a price, and it's for all the honey that's burned.
+pub spec fn Season.is_priced_at(self, price_per_kg: Money?, cost: Money?) -> Bool {
+  price = price_per_kg else return @total_cost is none
+  kg = @spells.sum(spell => spell.day.cluster.heat_w / 12.7e6 * 86_400.0 * F64(spell.days))
+  @total_cost is some(total) and money.is_total(total, cost else 0.0, price, kg)
+}
+
 // `given` is all the honey that the bees have been given by each row, if the plan has stores.
 pub fn solve(
   wintering: Wintering,
@@ -67,6 +74,7 @@ pub fn solve(
   price_per_kg: Money? = none,
 ) -> Season {
   claim result.is_of(wintering, tally)
+  claim result.is_priced_at(price_per_kg, wintering.setup.cost)
   claim result.first_date == first_date
   claim (result.ledger is none) == (given is none)
   claim if given is some(so_far) and result.ledger is some(ledger) {
