@@ -64,6 +64,10 @@ pub data Setup is Json {
   cost: Money? = none,  // What the keeper would spend on it for this season.
 }
 
+pub spec fn Setup.differs_only_in_cost(self, other: Setup) -> Bool {
+  identical(Setup { ..self, cost: other.cost }, other)
+}
+
 fn Layer.resistance(self) -> F64 {
   w_per_mk = (@material?.w_per_mk else @w_per_mk) else panic("a layer has one or the other")
   @mm / 1000.0 / w_per_mk

@@ -9,7 +9,7 @@ import ./hive { Hive, Setup }
 import ./money { Money }
 import ./ranking
 import ./record { Record }
-import ./season { Season, TallyRow }
+import ./season { Season, TallyRow, cost_changes_no_season }
 import ./stores { Stores }
 
 type Setups = List<Setup>
@@ -115,6 +115,10 @@ pub fn Plan.compare(self) -> List<Season> {
   }
 
   claim every solved in result {
+    any setup in @setups { @has_season(setup, solved) }
+  }
+
+  claim every solved in result {
     solved.first_date == @first_date and solved.draws_on(@stores)
   }
 
@@ -174,6 +178,7 @@ pub fn Plan.compare(self) -> List<Season> {
   prove seasons.all_distinct(solved => solved.name)
   prove every i, setup in @setups { seasons[i].name == setup.name }
   prove every setup in @setups { seasons.count(solved => solved.name == setup.name) == 1 }
+  prove every i, setup in @setups { @has_season(setup, seasons[i]) }
 
   // Confining the colony changes no figure that a day's state depends on. The prover can find this
   // by itself, but slowly.
@@ -184,4 +189,53 @@ pub fn Plan.compare(self) -> List<Season> {
   }
 
   if @honey_price_per_kg is none { ranking.rank(seasons) } else { cheapest.rank(seasons) }
+}
+
+pub spec fn Plan.differs_only_in_money(self, other: Plan) -> Bool {
+  identical(@colony, other.colony)
+    and identical(@hive, other.hive)
+    and identical(@tally, other.tally)
+    and identical(@stores, other.stores)
+    and @first_date == other.first_date
+    and @setups.size == other.setups.size
+    and every i, setup in @setups { setup.differs_only_in_cost(other.setups[i]) }
+}
+
+spec fn Plan.has_season(self, setup: Setup, solved: Season) -> Bool {
+  @colony.confined_to(@hive.volume_cm3()) is some(bees)
+    and solved.is_of(Wintering { colony: bees, hive: @hive, setup }, @tally)
+    and solved.is_priced_at(@honey_price_per_kg, setup.cost)
+    and solved.first_date == @first_date
+    and solved.draws_on(@stores)
+}
+
+pub proof fn money_changes_no_season(a: Plan, b: Plan) {
+  require a.differs_only_in_money(b)
+
+  claim every in_a in a.compare() {
+    every in_b in b.compare() {
+      if in_a.name == in_b.name { in_a.fares_as(in_b) }
+    }
+  }
+
+  a_seasons = a.compare()
+  b_seasons = b.compare()
+  if a.colony.confined_to(a.hive.volume_cm3()) is some(colony) {
+    prove every i, setup in a.setups {
+      every in_a in a_seasons {
+        every in_b in b_seasons {
+          if a.has_season(setup, in_a) and b.has_season(b.setups[i], in_b) { in_a.fares_as(in_b) }
+        }
+      }
+    } by {
+      cost_changes_no_season(
+        in_a,
+        Wintering { colony, hive: a.hive, setup },
+        in_b,
+        Wintering { colony, hive: b.hive, setup: b.setups[i] },
+        a.tally,
+        a.stores,
+      )
+    }
+  }
 }

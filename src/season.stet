@@ -2,7 +2,7 @@
 import json { Json }
 import time { Date }
 import ./cluster { State }
-import ./day { Day, OutdoorTemperature, Percent, Weather, Wintering }
+import ./day { Day, OutdoorTemperature, Percent, Weather, Wintering, cost_changes_no_day }
 import ./honey { Energy }
 import ./money { Cents, Money }
 import ./stores { Feed, Ledger, Stores, a_top_up_is_there_by_its_deadline, hundredths }
@@ -191,4 +191,33 @@ pub proof fn the_same_rows_give_the_same_totals(
     a.wet_days(surface) == b.wet_days(surface)
       and identical(a.water_kg(surface), b.water_kg(surface))
   }
+}
+
+// All that's reported of a setup comes from these, apart from its total cost.
+pub spec fn Season.fares_as(self, other: Season) -> Bool {
+  identical(@spells, other.spells) and @first_date == other.first_date and @ledger == other.ledger
+}
+
+pub proof fn cost_changes_no_season(
+  a: Season,
+  a_wintering: Wintering,
+  b: Season,
+  b_wintering: Wintering,
+  tally: [TallyRow],
+  stores: Stores?,
+) {
+  require identical(a_wintering.colony, b_wintering.colony)
+  require identical(a_wintering.hive, b_wintering.hive)
+  require a_wintering.setup.differs_only_in_cost(b_wintering.setup)
+  require a.is_of(a_wintering, tally), b.is_of(b_wintering, tally)
+  require a.first_date == b.first_date, a.draws_on(stores), b.draws_on(stores)
+
+  claim a.fares_as(b)
+
+  prove every i, row in tally { identical(a.spells[i], b.spells[i]) } by {
+    weather = Weather { outdoor_c: row.outdoor_c, humidity_percent: row.humidity_percent }
+    cost_changes_no_day(a_wintering, b_wintering, weather)
+  }
+
+  prove identical(a.spells, b.spells)
 }
