@@ -2,6 +2,8 @@
 //
 // No sort key can do that. Money may decide between ceilings that collect 0.05 and 0.11 kg, and
 // between 0.11 and 0.17 kg, but not between 0.05 and 0.17 kg. So the places are filled one by one.
+part proofs/cheapest
+
 import ./money { Cents }
 import ./ranking { ceiling_kg, drips, is_dripping, is_no_worse, is_survivable, survives }
 import ./season { Season }

@@ -1,15 +1,17 @@
 // The file that the keeper writes, and the comparison that it asks for.
+part proofs/plan
+
 import json { Json }
 import scan
 import time { Date }
-import ./cheapest
+import ./cheapest { is_repriced, places_above_are_kept }
 import ./cluster { Colony }
 import ./day { Wintering }
 import ./hive { Hive, Setup }
 import ./money { Money }
 import ./ranking
 import ./record { Record }
-import ./season { Season, TallyRow, cost_changes_no_season }
+import ./season { Season, TallyRow, cost_changes_no_season, the_total_follows_the_cost }
 import ./stores { Stores }
 
 type Setups = List<Setup>
@@ -114,9 +116,7 @@ pub fn Plan.compare(self) -> List<Season> {
     }
   }
 
-  claim every solved in result {
-    any setup in @setups { @has_season(setup, solved) }
-  }
+  claim @is_solved_in(result)
 
   claim every solved in result {
     solved.first_date == @first_date and solved.draws_on(@stores)
@@ -191,16 +191,6 @@ pub fn Plan.compare(self) -> List<Season> {
   if @honey_price_per_kg is none { ranking.rank(seasons) } else { cheapest.rank(seasons) }
 }
 
-pub spec fn Plan.differs_only_in_money(self, other: Plan) -> Bool {
-  identical(@colony, other.colony)
-    and identical(@hive, other.hive)
-    and identical(@tally, other.tally)
-    and identical(@stores, other.stores)
-    and @first_date == other.first_date
-    and @setups.size == other.setups.size
-    and every i, setup in @setups { setup.differs_only_in_cost(other.setups[i]) }
-}
-
 spec fn Plan.has_season(self, setup: Setup, solved: Season) -> Bool {
   @colony.confined_to(@hive.volume_cm3()) is some(bees)
     and solved.is_of(Wintering { colony: bees, hive: @hive, setup }, @tally)
@@ -209,33 +199,12 @@ spec fn Plan.has_season(self, setup: Setup, solved: Season) -> Bool {
     and solved.draws_on(@stores)
 }
 
-pub proof fn money_changes_no_season(a: Plan, b: Plan) {
-  require a.differs_only_in_money(b)
-
-  claim every in_a in a.compare() {
-    every in_b in b.compare() {
-      if in_a.name == in_b.name { in_a.fares_as(in_b) }
+spec fn Plan.is_solved_in(self, seasons: [Season]) -> Bool {
+  seasons.all_distinct(solved => solved.name)
+    and every setup in @setups {
+      any solved in seasons { @has_season(setup, solved) }
     }
-  }
-
-  a_seasons = a.compare()
-  b_seasons = b.compare()
-  if a.colony.confined_to(a.hive.volume_cm3()) is some(colony) {
-    prove every i, setup in a.setups {
-      every in_a in a_seasons {
-        every in_b in b_seasons {
-          if a.has_season(setup, in_a) and b.has_season(b.setups[i], in_b) { in_a.fares_as(in_b) }
-        }
-      }
-    } by {
-      cost_changes_no_season(
-        in_a,
-        Wintering { colony, hive: a.hive, setup },
-        in_b,
-        Wintering { colony, hive: b.hive, setup: b.setups[i] },
-        a.tally,
-        a.stores,
-      )
+    and every solved in seasons {
+      any setup in @setups { @has_season(setup, solved) }
     }
-  }
 }

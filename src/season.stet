@@ -4,7 +4,7 @@ import time { Date }
 import ./cluster { State }
 import ./day { Day, OutdoorTemperature, Percent, Weather, Wintering, cost_changes_no_day }
 import ./honey { Energy }
-import ./money { Cents, Money }
+import ./money { Cents, Money, a_higher_cost_never_lowers_the_total }
 import ./stores { Feed, Ledger, Stores, a_top_up_is_there_by_its_deadline, hundredths }
 import ./surface { Surface }
 
@@ -58,11 +58,14 @@ pub spec fn Season.draws_on(self, stores: Stores?) -> Bool {
   }
 }
 
+spec fn kg_burned(spells: [Spell]) -> F64 {
+  spells.sum(spell => spell.day.cluster.heat_w / 12.7e6 * 86_400.0 * F64(spell.days))
+}
+
 // The season has a total just if there's a price, and it's for all the honey that's burned.
 pub spec fn Season.is_priced_at(self, price_per_kg: Money?, cost: Money?) -> Bool {
   price = price_per_kg else return @total_cost is none
-  kg = @spells.sum(spell => spell.day.cluster.heat_w / 12.7e6 * 86_400.0 * F64(spell.days))
-  @total_cost is some(total) and money.is_total(total, cost else 0.0, price, kg)
+  @total_cost is some(total) and money.is_total(total, cost else 0.0, price, kg_burned(@spells))
 }
 
 // `given` is all the honey that the bees have been given by each row, if the plan has stores.
@@ -220,4 +223,27 @@ pub proof fn cost_changes_no_season(
   }
 
   prove identical(a.spells, b.spells)
+}
+
+pub proof fn the_total_follows_the_cost(
+  a: Season,
+  a_cost: Money?,
+  b: Season,
+  b_cost: Money?,
+  price: Money,
+) {
+  require a.fares_as(b), a.is_priced_at(price, a_cost), b.is_priced_at(price, b_cost)
+
+  claim if (a_cost else 0.0) <= (b_cost else 0.0) { (a.total_cost else 0) <= (b.total_cost else 0) }
+
+  if (a_cost else 0.0) <= (b_cost else 0.0) {
+    a_higher_cost_never_lowers_the_total(
+      a_cost else 0.0,
+      a.total_cost else 0,
+      b_cost else 0.0,
+      b.total_cost else 0,
+      price,
+      kg_burned(a.spells),
+    )
+  }
 }
