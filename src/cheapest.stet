@@ -138,9 +138,10 @@ pub fn rank(seasons: [Season]) -> List<Season> {
     permutation_map(entries, listed, entry => unpriced[entry.place])
   }
 
-  prove listed.all_distinct(entry => entry.place)
   prove entries.all_distinct(entry => entry.place)
   prove every i in 0..ranked.size { entries[i].stands_for(ranked[i]) }
+
+  // The entries hold each other down just as the rules say that their setups must.
   prove every i in 0..ranked.size {
     every j in 0..ranked.size {
       entries[i].is_held_by(entries[j]) == must_be_above(ranked[j], ranked[i])

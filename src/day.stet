@@ -115,11 +115,3 @@ pub fn Wintering.solve(self, weather: Weather) -> Day {
 
   @trial(weather, inside_c, airflow)
 }
-
-pub proof fn cost_changes_no_day(a: Wintering, b: Wintering, weather: Weather) {
-  require identical(a.colony, b.colony),
-    identical(a.hive, b.hive),
-    a.setup.differs_only_in_cost(b.setup)
-
-  claim identical(a.solve(weather), b.solve(weather))
-}

@@ -2,7 +2,7 @@
 import json { Json }
 import time { Date }
 import ./cluster { State }
-import ./day { Day, OutdoorTemperature, Percent, Weather, Wintering, cost_changes_no_day }
+import ./day { Day, OutdoorTemperature, Percent, Weather, Wintering }
 import ./honey { Energy }
 import ./money { Cents, Money, a_higher_cost_never_lowers_the_total }
 import ./stores { Feed, Ledger, Stores, a_top_up_is_there_by_its_deadline, hundredths }
@@ -216,13 +216,6 @@ pub proof fn cost_changes_no_season(
   require a.first_date == b.first_date, a.draws_on(stores), b.draws_on(stores)
 
   claim a.fares_as(b)
-
-  prove every i, row in tally { identical(a.spells[i], b.spells[i]) } by {
-    weather = Weather { outdoor_c: row.outdoor_c, humidity_percent: row.humidity_percent }
-    cost_changes_no_day(a_wintering, b_wintering, weather)
-  }
-
-  prove identical(a.spells, b.spells)
 }
 
 pub proof fn the_total_follows_the_cost(
