@@ -1,7 +1,7 @@
 #!/bin/sh
 # Compares 100 setups over a year in which every day has its own temperature, from the coldest
 # that's allowed to the warmest, and checks the spec's three rules in what's printed. It then does
-# the same year from a record, with stores and 10,000 feeds.
+# the same year from a record, with stores and 10,000 feeds, and again with a price and costs.
 set -eu
 
 awk 'BEGIN {
@@ -95,3 +95,39 @@ awk '
     exit failed || !surviving || !starving || running_out != starving || days != 36600
   }
 ' fed
+
+# The price is the highest that's allowed, and the costs run up to nearly that.
+awk '
+  NR == 1 { sub(/^\{/, "{\"honey_price_per_kg\": 1000000, ") }
+  /"name"/ { sub(/"name"/, "\"cost\": " i++ * 37 % 100 * 10101 ", \"name\"") }
+  { print }
+' fed.json > priced.json
+
+"$PROGRAM" priced.json --weather year.csv --days > priced
+
+# All that follows the advice, in no order, and without the ranks or the column that's named.
+figures() {
+  awk -v column="$2" '
+    NR <= 3 { next }
+    $2 ~ /^s[0-9]+$/ { $1 = ""; if (column) $column = ""; $0 = $0 }
+    { $1 = $1; print }
+  ' "$1" | sort
+}
+
+figures fed 0 > unpriced_figures
+figures priced 4 | diff unpriced_figures -
+
+awk '
+  function wrong(what) { print what ": " $0; failed = 1 }
+
+  $2 ~ /^s[0-9]+$/ && /dry ceiling/ {
+    if (++dry != $1) wrong("this is below a setup that drips or is not survivable")
+    if ($4 < total) wrong("this is below a dearer setup")
+    total = $4
+  }
+
+  END {
+    print dry " dry setups go by cost"
+    exit failed || dry < 2
+  }
+' priced
