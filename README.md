@@ -2,7 +2,8 @@
 
 `huddle` works out how tightly wintering bees must huddle and how much honey they burn. It ranks
 hive wraps and vents over a season, and shows which surface would collect condensation. Given
-the hive's stores, it says whether the bees run out, when, and how much to feed.
+the hive's stores, it says whether the bees run out, when, and how much to feed. Given the price
+of honey, it counts what each setup costs.
 
     stet release -o out/huddle                  # builds it
     out/huddle examples/backyard.json
@@ -42,11 +43,11 @@ they must make more heat, and **beyond** their capacity if their maximum isn't e
 survivable if it has no such day and doesn't starve. If the plan has no stores, that doesn't say
 whether the bees have that much honey. "Packed" is the share of the packing limit.
 
-Setups go by fewest days beyond capacity, then not starving, then a dry ceiling, then least water on
-the ceiling over the season, then least honey to the gram, and then the plan's order. Ceiling water
-is compared in whole steps of 0.1 kg, rounded down from the unrounded total. So honey decides
-between 0.003 kg and 0.04 kg, and 0.14 kg comes after both. Water on the walls or the floor doesn't
-count.
+Without a price, setups go by fewest days beyond capacity, then not starving, then a dry ceiling,
+then least water on the ceiling over the season, then least honey to the gram, and then the plan's
+order. Ceiling water is compared in whole steps of 0.1 kg, rounded down from the unrounded total. So
+honey decides between 0.003 kg and 0.04 kg, and 0.14 kg comes after both. Water on the walls or the
+floor doesn't count.
 
 If the ball at the packing limit is wider than the least of the hive's width, depth and height, this
 comes directly under the report's first line. It changes no figure or rank, and doesn't depend on the
@@ -64,6 +65,7 @@ left out.
 
 | In | Field | Meaning | Range | Default |
 |-|-|-|-|-|
+| the plan itself | `honey_price_per_kg` | what honey is worth, in any money | 0 to 1,000,000 | no price |
 | `colony` | `bees` | how many | 100 to 200,000 | |
 | | `bee_mass_mg` | one bee's weight | 50 to 300 | 110 |
 | | `resting_w_per_kg` | heat that the bees make anyway | 0.1 to 200 | 4 |
@@ -80,6 +82,7 @@ left out.
 | | `entrance_cm2` | the bottom opening | 0.5 to 2,000 | |
 | | `top_vent_cm2` | the top opening | 0 to 2,000 | 0 |
 | | `ceiling`, `walls`, `floor` | lists of layers added to the hive's | | none |
+| | `cost` | what it costs for this season, if there's a price | 0 to 1,000,000 | 0 |
 | each of `tally` | `outdoor_c` | a day's mean temperature | -60 to 30 | |
 | | `days` | how many days had it | 1 to 366 in all | |
 | | `humidity_percent` | as a weather report gives it | 0 to 100 | 80 |
@@ -137,6 +140,32 @@ Starving doesn't go by the printed figures. Kilograms and watts are taken to twe
 and added up exactly. These figures are for comparing setups, and **not for deciding how little
 honey to leave.**
 
+## Prices and costs
+Give the plan a `honey_price_per_kg`, and any setup a `cost`. A cost without a price is a mistake,
+even a cost of 0.
+
+    "honey_price_per_kg": 8,
+    "setups": [{ "name": "foam lid", "cost": 6, ...
+
+A setup's **total cost** is its cost, plus the price times its whole season's unrounded honey. With
+a price, even a price of 0, the ranking shows it:
+
+```text
+Best: foam lid. It burns 9.99 kg of honey and keeps the ceiling dry. Total cost: 85.91.
+
+   Setup               Honey kg  Total cost  Loose days  Tight days  Beyond capacity  Verdict
+1  foam lid                9.99       85.91          75          76                0  dry ceiling
+2  foam box                8.05      102.38          75          76                0  dry ceiling
+3  foam box, top vent      9.00      111.49          75          76                0  dry ceiling
+4  foam walls              8.59      113.72          75          76                0  drips
+```
+
+Survivable setups go cheapest first, with two exceptions. **However cheap it is, a setup that drips
+stays below** every survivable one that's dry, and below every one whose ceiling collects at least
+0.1 kg less, unrounded. Each place goes to the cheapest setup that this allows. Totals that print
+the same go in the order that they'd have without a price, and so do the setups that aren't
+survivable, which come last.
+
 ## The model
 Each day is a steady state, in which these all hold at once:
 - **The ball** loses heat in proportion to its area, and to how far the hive's air is below the
@@ -177,9 +206,15 @@ Proved of the comparison, for every plan:
 - A setup that drips from the ceiling is never ranked above a survivable one whose ceiling stays dry.
 - A setup that isn't survivable is never ranked above one that is. So one that starves is never
   above a survivable one.
-- The order is by fewest days beyond capacity, then not starving, then a dry ceiling, then least
-  ceiling water in whole steps of 0.1 kg, then least honey to the gram. Setups that tie keep the
-  plan's order.
+- Without a price, the order is by fewest days beyond capacity, then not starving, then a dry
+  ceiling, then least ceiling water in whole steps of 0.1 kg, then least honey to the gram. Setups
+  that tie keep the plan's order.
+- A setup has a total cost just when there's a price. It's the setup's cost plus the price of its
+  whole season's honey, rounded to a hundredth.
+- With a price, the order is the one under "Prices and costs", with its exceptions and its ties.
+- Prices and costs change none of a setup's days or stores, and so not its day counts, honey, water
+  or verdict.
+- Raising one setup's cost never moves it up the ranking.
 - Of two dripping setups with the same days beyond capacity, that both starve or both don't, one
   whose ceiling collects at least 0.1 kg more is never ranked above the other. The proof allows a
   milligram for rounding, and stops at 1,000 tonnes. That last milligram is only tested.
@@ -209,6 +244,8 @@ Only tested:
 - **Printing the stores,** with Lowest, Left, Short and the date. For generated winters, the table is
   compared with a plain day-by-day count, and what it calls short is fed back in, with and without
   the last 0.01 kg.
+- **Printing the total cost,** in the advice and the ranking. Generated winters are run with and
+  without money, and the rest of their tables must have the same rows.
 
-Checked as the plan is read: its ranges, that its names differ, that the bees fit in the hive, and
-that each feed is on one of the record's dates.
+Checked as the plan is read: its ranges, that its names differ, that the bees fit in the hive, that
+each feed is on one of the record's dates, and that there's a price if there's a cost.
