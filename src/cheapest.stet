@@ -136,6 +136,9 @@ pub fn rank(seasons: [Season]) -> List<Season> {
   prove is_permutation(ranked, unpriced) by {
     prove identical(listed.map(entry => unpriced[entry.place]), unpriced)
     permutation_map(entries, listed, entry => unpriced[entry.place])
+
+    // The prover can do without this, but only by a long search.
+    prove is_permutation(ranked, listed.map(entry => unpriced[entry.place]))
   }
 
   prove entries.all_distinct(entry => entry.place)
