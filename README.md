@@ -185,7 +185,12 @@ figures, and the model hasn't been checked against a real hive. Use it to compar
 decide how little honey to leave.
 
 ## What's proved, and what's tested
-Proved of the comparison, for every plan:
+The proofs start once the plan and the record have been read. They take the hive's temperature and
+the water on its ceiling as the solver finds them. They show that the code keeps to the model's
+formulas for the heat needed and the honey burned, and not that real bees do. They cover runs that
+finish, and don't rule out a crash.
+
+Proved of the comparison, before it's printed, for every plan:
 - Each setup is there once, with its own season: every row of the tally, solved for that setup.
 - Each setup's loose, tight and beyond-capacity days add up to the days in the tally.
 - The cluster never has more bees to the cubic centimetre than the limit, or so few that it would
@@ -201,8 +206,7 @@ Proved of the comparison, for every plan:
   a kilogram that covers every day.
 - If what a setup is short is added at the start, or fed by the day that it runs out, it doesn't
   starve. With 0.01 kg less, it does.
-- A record's days take the tally's place as they were read, and give the same day counts, honey and
-  water as a tally with those rows.
+- A record gives the same day counts, honey and water as a tally with a row for each of its days.
 - A setup that drips from the ceiling is never ranked above a survivable one whose ceiling stays dry.
 - A setup that isn't survivable is never ranked above one that is. So one that starves is never
   above a survivable one.
@@ -212,24 +216,19 @@ Proved of the comparison, for every plan:
 - A setup has a total cost just when there's a price. It's the setup's cost plus the price of its
   whole season's honey, rounded to a hundredth.
 - With a price, the order is the one under "Prices and costs", with its exceptions and its ties.
-- Prices and costs change none of a setup's days or stores, and so not its day counts, honey, water
-  or verdict.
+- Prices and costs never change a setup's day counts, honey, water, stores or verdict.
 - Raising one setup's cost never moves it up the ranking.
 - Of two dripping setups with the same days beyond capacity, that both starve or both don't, one
-  whose ceiling collects at least 0.1 kg more is never ranked above the other. The proof allows a
-  milligram for rounding, and stops at 1,000 tonnes. That last milligram is only tested.
+  whose ceiling collects at least 0.1 kg more is never ranked above the other. This is proved from a
+  difference of 0.100001 kg, for ceilings that collect up to 1,000 tonnes. Exactly 0.1 kg is only
+  tested.
 
-Also proved of the report:
-- A setup's verdict says "not survivable" just when it has a day beyond capacity or starves,
-  "starves" follows that just when it starves, and it ends in "drips" just when it has a day with
-  water on the ceiling.
-- The note follows the advice just when the tightest ball is wider than a side of the hive. Its two
-  figures are only tested.
-
-The proofs start from a plan and a record that have been read, and apart from those two they stop
-before the report. They take the hive's temperature and the water on its ceiling as the solver finds
-them. They show that the code keeps to the model's formulas for the heat needed and the honey
-burned, and not that real bees do. They cover runs that finish, and don't rule out a crash.
+Of the printed report, just two things are proved:
+- A setup's verdict says "not survivable" just when it has a day beyond capacity or starves. It adds
+  "starves" just when it starves, and ends in "drips" just when water collects on its ceiling.
+  Putting that verdict on the setup's row is only tested.
+- The note about the tightest ball comes under the first line just when that ball is wider than a
+  side of the hive. Its two figures are only tested.
 
 Only tested:
 - **The physics** that finds the hive's temperature, airflow and wet surfaces, a loose ball's exact
@@ -238,14 +237,16 @@ Only tested:
   the outdoor air, the draft and each surface must follow their own laws.
 - **Reading the plan,** with each range, default and material, and names that look the same.
 - **Reading the record,** with its columns, dates and ranges, and the line of each mistake.
-- **Printing the report,** including the advice, the days shown for each state, the condensation
-  totals, the humidity and the choice of the coldest day. Whole reports are compared with saved
-  ones, and the spec's three rules and the note are read back from the reports of generated plans.
+- **Printing the report,** including its first line, the order of the rows, the honey, the day
+  counts, the condensation totals, the humidity and the choice of the coldest day. Whole reports are
+  compared with saved ones. In the reports of generated plans, the days must add up, the ball must
+  keep to the packing limit, a setup that drips must be below the survivable dry ones, and the note
+  must be there when it's due.
 - **Printing the stores,** with Lowest, Left, Short and the date. For generated winters, the table is
   compared with a plain day-by-day count, and what it calls short is fed back in, with and without
   the last 0.01 kg.
-- **Printing the total cost,** in the advice and the ranking. Generated winters are run with and
-  without money, and the rest of their tables must have the same rows.
+- **Printing the total cost,** in the first line and the ranking. Generated winters are run with and
+  without prices and costs, and each setup's other figures must stay the same.
 
 Checked as the plan is read: its ranges, that its names differ, that the bees fit in the hive, that
 each feed is on one of the record's dates, and that there's a price if there's a cost.
