@@ -250,6 +250,27 @@ test "a record that can't be read exits with 2" with scenarios {
   })
 }
 
+test "a second --weather is a wrong command line, however it's written" with scenarios {
+  first = each("--weather december.csv", "--weather=december.csv")
+  second = each("--weather january.csv", "--weather=january.csv", first, "--weather missing.csv")
+  command_line = each(
+    "plan.json {first} {second}",
+    "{first} plan.json --days {second}",
+    "{first} {second} {second} plan.json",
+  )
+
+  with_tool(() => {
+    write_file("december.csv", "date,outdoor_c\n2026-12-29,-8\n2026-12-30,-14.5\n2026-12-31,-19\n")
+    write_file("january.csv", "date,outdoor_c\n2027-01-01,-15\n2027-01-02,-11\n")
+    expect run_command(command_line)
+      == CommandResult { exit_code: 2, stderr: "huddle: --weather was given twice (see --help)\n" }
+  })
+}
+
+test "a second --days drops nothing, and is allowed" with scenarios {
+  with_tool(() => expect run_command("plan.json --days --days") == run_command("plan.json --days"))
+}
+
 test "a plan needs a tally unless there's a record" with scenarios {
   with_tool(() => {
     expect run_command("-", input: golden_file("leap_day.json"))
