@@ -96,7 +96,8 @@ left out.
 
 ## A weather record
 `--weather FILE` takes the season from a CSV file in place of the tally, which may then be left out.
-[examples/winter.csv](examples/winter.csv) is a made-up winter.
+[examples/winter.csv](examples/winter.csv) is a made-up winter. The season has to be in one file,
+and giving `--weather` more than once is a wrong command line.
 
     date,outdoor_c,humidity_percent
     2027-01-01,-3.5,70

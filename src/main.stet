@@ -42,7 +42,7 @@ fn read_plan(options: Options) -> Plan {
 }
 
 fn main() -> u8 {
-  options = cli.read<Options>("huddle") catch e { return cli.report(e) }
+  options = cli.read<Options>("huddle", reject_repeats: true) catch e { return cli.report(e) }
   keepers_plan = read_plan(options) catch e {
     return match e {
       io.Error(unreadable) => report_error(2, "{unreadable}")
