@@ -21,6 +21,15 @@ test "a record is read however a spreadsheet saved it" {
   expect record.tally == [one_day(-3.5, 70.0), one_day(4.0, 80.0)]
 }
 
+test "a no-break space beside the humidity's name doesn't drop its column" {
+  expect read("date,outdoor_c,humidity_percent\u{a0}\n2027-01-01,2,100\n").tally
+    == [one_day(2.0, 100.0)]
+}
+
+test "a no-break space beside a temperature doesn't get the record refused" {
+  expect read("date,outdoor_c\n2027-01-01,2\u{a0}\n").tally == [one_day(2.0, 80.0)]
+}
+
 test "a column that's ignored needn't be UTF-8, and the humidity's may be left out" {
   degree_sign: [u8; 1] = [0xb0]
   source = concat(["date,outdoor_c,", degree_sign, "F\n2027-01-01,0,32", degree_sign])
