@@ -1,3 +1,5 @@
+import sim
+
 fn mistake_in(source: [u8]) -> Text {
   _ = read(source) catch e { return "line {e.line}: {e.reason}" }
   "nothing"
@@ -28,6 +30,64 @@ test "a no-break space beside the humidity's name doesn't drop its column" {
 
 test "a no-break space beside a temperature doesn't get the record refused" {
   expect read("date,outdoor_c\n2027-01-01,2\u{a0}\n").tally == [one_day(2.0, 80.0)]
+}
+
+// Unicode's White_Space characters, apart from CR and LF. They're written out so that a slip in the
+// code's idea of a space can't change them too.
+const spaces = "\t\u{b}\u{c} \u{85}\u{a0}\u{1680}\u{2000}\u{2001}\u{2002}\u{2003}\u{2004}\u{2005}"
+  + "\u{2006}\u{2007}\u{2008}\u{2009}\u{200a}\u{2028}\u{2029}\u{202f}\u{205f}\u{3000}"
+
+fn some_spaces() -> Text {
+  List.filled_by(Sim.below(3), _ => "{sim.one_of(spaces.char_list())}").join("")
+}
+
+type Days = List<(OutdoorTemperature, Percent?)> where 1 <= it.size <= 6
+
+const leap_eve = Date { year: 2028, month: 2, day: 28 }
+
+// Writes the days as a record, with its columns in any order and `write` applied to each cell.
+fn record_of(days: Days, write: fn(Str) -> Text) -> Text {
+  var rows: List<List<Text>> = [["date", "outdoor_c", "humidity_percent", "note"]]
+  for index, (outdoor_c, humidity) in days {
+    date = leap_eve.plus_days(index) else panic("a season is short")
+    note = sim.one_of(["", "light snow"])
+    rows.push(["{date}", "{outdoor_c}", humidity.map(percent => "{percent}") else "", note])
+  }
+
+  first_column = Sim.below(4)
+  lines = rows.map(row => (row[first_column..] + row[..first_column]).map(cell => write(cell)))
+  sim.one_of(["", "\u{feff}"]) + lines.map(line => line.join(",")).join(sim.one_of(["\n", "\r\n"]))
+}
+
+fn expect_read_as(source: Str, days: Days) {
+  record = read(source)
+  expect record.first_date == leap_eve
+  expect record.tally == days.map(((outdoor_c, humidity)) => one_day(outdoor_c, humidity else 80.0))
+}
+
+test "a record is read as written, whatever spaces are around its cells" (days: Days) {
+  expect_read_as(record_of(days, cell => some_spaces() + cell + some_spaces()), days)
+}
+
+test "every kind of space is skipped around a cell, and none inside one" {
+  for space in spaces.chars {
+    head = "{space}date{space},{space}outdoor_c{space},{space}humidity_percent{space}\n{space}\n"
+    expect_read_as(
+      head + "{space}2028-02-28{space},{space}2{space},{space}100{space}\n2028-02-29,4,{space}",
+      [(2.0, 100.0), (4.0, none)],
+    )
+
+    expect mistake_in(head + "2028-02-28,1{space}2")
+      == "line 3: outdoor_c must be a number from -60 to 30"
+  }
+}
+
+test "a space doesn't hide that a column is named twice" {
+  name = each("date", "outdoor_c", "humidity_percent")
+  for space in spaces.chars {
+    expect mistake_in("date,outdoor_c,humidity_percent,{name}{space}\n")
+      == "line 1: the header names {name} twice"
+  }
 }
 
 test "a column that's ignored needn't be UTF-8, and the humidity's may be left out" {
