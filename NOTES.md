@@ -39,8 +39,10 @@
 - Tally rows may repeat a temperature and come in any order. A row of 0 days counts for nothing.
   If two rows tie for the coldest day, the first is shown.
 - A tally that's given beside a record isn't used, but a mistake in it is still refused.
-- In a record, blank lines, rows of empty cells and spaces around a cell are skipped. Cells that are
-  missing from the end of a row are empty, and a row with more cells than the header is refused.
+- In a record, blank lines and rows of empty cells are skipped. Cells that are missing from the end
+  of a row are empty, and a row with more cells than the header is refused.
+- A space in a record is any of Unicode's White_Space characters, which a zero-width space isn't.
+  Outside quotes, LF and CR LF end the row, and a CR by itself is refused.
 - A record's header can't repeat a column that's read. The others may repeat, in any encoding.
 - A shortfall of more than 500 kg has to be given as several feeds.
 - If the record and the plan both have a mistake, the record's is reported.

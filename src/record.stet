@@ -19,7 +19,7 @@ data Columns { count: Int, date: Int, outdoor_c: Int, humidity_percent: Int? }
 
 // Bytes that aren't UTF-8 are let through, since a column that's ignored may be in any encoding.
 pub fn read(source: [u8]) -> Record {
-  text = source.utf8_lossy()
+  text = with_plain_spaces(source.utf8_lossy())
   var reader = csv.reader(text, ',')
   if not next_row(edit reader) { fail Mistake { line: 1, reason: "the header is missing" } }
   header_line = reader.line
@@ -44,6 +44,18 @@ pub fn read(source: [u8]) -> Record {
   first_date = dates.first()
     else fail Mistake { line: header_line, reason: "no day follows the header" }
   Record { first_date, tally }
+}
+
+// `trim` knows only ASCII's spaces, so every other kind is made one of those. This can't change
+// what a cell says, since no name, date or number that's read has a space inside it.
+fn with_plain_spaces(text: Str) -> Text {
+  var plain = ""
+  for character in text.chars {
+    is_space = character.is_space() and character is not '\r' | '\n'
+    plain.push_char(if is_space { ' ' } else { character })
+  }
+
+  plain
 }
 
 // Skips rows of empty cells, which is how a spreadsheet saves a blank line.
