@@ -32,6 +32,11 @@ test "a no-break space beside a temperature doesn't get the record refused" {
   expect read("date,outdoor_c\n2027-01-01,2\u{a0}\n").tally == [one_day(2.0, 80.0)]
 }
 
+test "a space beside a quoted cell doesn't get the record refused" {
+  row = each(`2027-01-01, -3.5, "snow, wind"`, `2027-01-01, "-3.5"`, `2027-01-01,"-3.5" `)
+  expect read("date, outdoor_c, note\n{row}\n").tally == [one_day(-3.5, 80.0)]
+}
+
 // Unicode's White_Space characters, apart from CR and LF. They're written out so that a slip in the
 // code's idea of a space can't change them too.
 const spaces = "\t\u{b}\u{c} \u{85}\u{a0}\u{1680}\u{2000}\u{2001}\u{2002}\u{2003}\u{2004}\u{2005}"
