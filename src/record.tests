@@ -55,7 +55,7 @@ fn record_of(days: Days, write: fn(Str) -> Text) -> Text {
   var rows: List<List<Text>> = [["date", "outdoor_c", "humidity_percent", "note"]]
   for index, (outdoor_c, humidity) in days {
     date = leap_eve.plus_days(index) else panic("a season is short")
-    note = sim.one_of(["", "light snow"])
+    note = sim.one_of(["", "light snow", "snow , wind", `"`, `6" , "dry" `, "a\n \"b\"\r\n,"])
     rows.push(["{date}", "{outdoor_c}", humidity.map(percent => "{percent}") else "", note])
   }
 
@@ -70,8 +70,32 @@ fn expect_read_as(source: Str, days: Days) {
   expect record.tally == days.map(((outdoor_c, humidity)) => one_day(outdoor_c, humidity else 80.0))
 }
 
+fn spaced(cell: Str) -> Text { some_spaces() + cell + some_spaces() }
+
+// Puts spaces around the cell, and perhaps quotes and more spaces around that.
+fn typed_any_way(cell: Str) -> Text {
+  needs_quotes = cell.has(',') or cell.has('"') or cell.has('\n')
+  if not needs_quotes and Sim.below(2) == 0 { return spaced(cell) }
+  spaced("\"{spaced(cell).replace(`"`, `""`)}\"")
+}
+
 test "a record is read as written, whatever spaces are around its cells" (days: Days) {
-  expect_read_as(record_of(days, cell => some_spaces() + cell + some_spaces()), days)
+  expect_read_as(record_of(days, cell => typed_any_way(cell)), days)
+}
+
+test "other text outside a cell's quotes is refused at its line, whatever spaces it has" {
+  (before, after, reason) = each(
+    ("2", "", "an unquoted cell contains a quote"),
+    ("", "2", "there's text after a cell's closing quote"),
+    ("", `"2"`, "there's text after a cell's closing quote"),
+  )
+
+  line_end = each("\n", "\r\n")
+  for space in spaces.chars {
+    head = "date,outdoor_c,note\n2027-01-01,-3.5,{space}\"snow,\nwind\"{space}\n"
+    source = head + "2027-01-02,{before}{space}\"-1\"{space}{after},calm\n"
+    expect mistake_in(source.replace("\n", line_end)) == "line 4: {reason}"
+  }
 }
 
 test "every kind of space is skipped around a cell, and none inside one" {
@@ -136,6 +160,8 @@ test "a mistake in a row is reported by its line in the file" {
     ("2027-03-01,0,80%", not_humidity),
     ("2027-03-01,1,5,,", "the row has more cells than the header"),
     ("2027-03-01,0,0,\"open\n\n", "a quote isn't closed"),
+    ("2027-03-01,0,0, \"open\n\n", "a quote isn't closed"),
+    ("2027-03-01,0,0,\r2027-03-02", "a CR isn't followed by an LF"),
   )
 
   head = "date,outdoor_c,humidity_percent,note\n2027-02-28,0,0,\"two\nlines\"\n\n"
