@@ -23,6 +23,7 @@
 12. A record gives the same day counts, honey and water as a tally with a row for each of its days.
 13. Prices and costs never change a setup's day counts, honey, water, stores or verdict.
 14. Raising one setup's cost never moves it up the ranking.
+15. Spaces around a record's cells, quoted or not, never change the report.
 
 ## Other rules that a user would notice
 - Survivable means no day beyond capacity, and not starving. A plan without stores never starves.

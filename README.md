@@ -106,8 +106,9 @@ and giving `--weather` more than once is a wrong command line.
 The header names `date`, `outdoor_c` and perhaps `humidity_percent`, in any order, and other columns
 are ignored. The ranges are the tally's, and a missing or empty humidity is 80. There are 1 to 366
 rows, dated YYYY-MM-DD, each the day after the one before. Quoted cells, CR LF and a byte order mark
-are fine. Spaces of every kind, such as no-break ones, are skipped around any cell, in the header
-too. A mistake is reported with its file and line. With a record, `--days` goes by date.
+are fine. Spaces of every kind, such as no-break ones, are skipped around any cell, quoted or not,
+in the header too. Other text outside a cell's quotes is a mistake. A mistake is reported with its
+file and line. With a record, `--days` goes by date.
 
 ## Stores and feeds
 [examples/stores.json](examples/stores.json) has this. Feeds need a record, and may share a date.

@@ -19,7 +19,8 @@ data Columns { count: Int, date: Int, outdoor_c: Int, humidity_percent: Int? }
 
 // Bytes that aren't UTF-8 are let through, since a column that's ignored may be in any encoding.
 pub fn read(source: [u8]) -> Record {
-  text = with_plain_spaces(source.utf8_lossy())
+  leniency = csv.Leniency { trim_around_quotes: true }
+  text = csv.repair(with_plain_spaces(source.utf8_lossy()), ',', leniency)
   var reader = csv.reader(text, ',')
   if not next_row(edit reader) { fail Mistake { line: 1, reason: "the header is missing" } }
   header_line = reader.line
@@ -46,8 +47,8 @@ pub fn read(source: [u8]) -> Record {
   Record { first_date, tally }
 }
 
-// `trim` knows only ASCII's spaces, so every other kind is made one of those. This can't change
-// what a cell says, since no name, date or number that's read has a space inside it.
+// `trim` and `csv.repair` know only ASCII's spaces, so every other kind is made a plain one. This
+// can't change what a cell says, since no name, date or number that's read has a space inside it.
 fn with_plain_spaces(text: Str) -> Text {
   var plain = ""
   for character in text.chars {
