@@ -326,6 +326,38 @@ test "a record gives the report of a tally with a row for each of its days" (
   })
 }
 
+test "a record that was cut short shows where it ends" with scenarios {
+  source = with_stores(golden_file("bare_or_lid.json"), `{"honey_kg": 0.35}`)
+  weather = "date,outdoor_c,humidity_percent\n2026-12-30,-19,80\n2026-12-31,-15,75\n"
+    + "2027-01-01,-11,70\n2027-01-02,-1,80"
+  with_tool(() => {
+    expect run_with_record(source, weather)
+      == CommandResult { stdout: golden_file("cut_short.txt") }
+  })
+}
+
+test "a day that ditto marks swallow isn't among the record's dates" with scenarios {
+  weather = "date,outdoor_c,note\n2027-01-01,-3,snow\n2027-01-02,-3,\"\n2027-01-03,-40,\"\n"
+  with_tool(() => {
+    expect run_with_record(golden_file("bare_or_lid.json"), weather).stdout.lines()[1]
+      == "Record: 2027-01-01 to 2027-01-02, 2 days. Humidity is taken as 80% on 2 days."
+  })
+}
+
+fn expect_bare_or_lid_report(name: Str, weather: Str) {
+  with_tool(() => {
+    expect run_with_record(golden_file("bare_or_lid.json"), weather)
+      == CommandResult { stdout: golden_file("{name}.txt") }
+  })
+}
+
+test "a misnamed humidity column isn't guessed at, but shows as assumed" with scenarios {
+  expect_bare_or_lid_report(
+    "misnamed_humidity",
+    "date,outdoor_c,Humidity_percent\n2027-01-01,2,100\n",
+  )
+}
+
 const new_year_week = "date,outdoor_c\n2026-12-29,-8\n2026-12-30,-14.5\n2026-12-31,-19\n"
   + "2027-01-01,-15\n2027-01-02,-11\n2027-01-03,-2\n2027-01-04,3\n"
 
