@@ -358,6 +358,46 @@ test "a misnamed humidity column isn't guessed at, but shows as assumed" with sc
   )
 }
 
+// The ways that a row can end after its temperature.
+table HumidityCell | text: Str | is_given: Bool {
+  left_off         | ""        | false
+  empty            | ","       | false
+  blank            | ",\u{a0}" | false
+  quoted_blank     | ", \" \"" | false
+  zero             | ",0"      | true
+  eighty           | ",80"     | true
+  damp             | ",99.5"   | true
+}
+
+type HumidityCells = List<HumidityCell> where 1 <= it.size <= 12
+
+test "any record's report gives the dates that were counted, and the days of assumed humidity" (
+  start: Date,
+  cells: HumidityCells,
+  is_misnamed: Bool,
+) with scenarios {
+  last = start.plus_days(cells.size - 1) else return  // No record goes past the year 9999.
+  dates = start.through(last).map(date => "{date}")
+  var weather = "date,outdoor_c,{if is_misnamed { "humidity" } else { "humidity_percent" }}\n"
+  for index, cell in cells { weather += "{dates[index]},-5{cell.text}\n,,\n" }
+
+  span = if cells.size == 1 { "1 day" } else { "{cells.size} days" }
+  assumed = match cells.count(cell => is_misnamed or not cell.is_given) {
+    0 => ""
+    1 => " Humidity is taken as 80% on 1 day."
+    days => " Humidity is taken as 80% on {days} days."
+  }
+
+  with_tool(() => {
+    lines = run_with_record(golden_file("leap_day.json"), weather, "--days").stdout.lines()
+    expect lines[1..3] == ["Record: {start} to {last}, {span}.{assumed}", ""]
+
+    // The only setup's days come last, under their heading.
+    day_table = lines.last_items(cells.size + 1)
+    expect day_table.map(line => "{line.trim().cut(' ').0}") == ["Date"] + dates
+  })
+}
+
 const new_year_week = "date,outdoor_c\n2026-12-29,-8\n2026-12-30,-14.5\n2026-12-31,-19\n"
   + "2027-01-01,-15\n2027-01-02,-11\n2027-01-03,-2\n2027-01-04,3\n"
 
