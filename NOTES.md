@@ -24,6 +24,8 @@
 13. Prices and costs never change a setup's day counts, honey, water, stores or verdict.
 14. Raising one setup's cost never moves it up the ranking.
 15. Spaces around a record's cells, quoted or not, never change the report.
+16. A record's report gives the dates that were counted, and on how many days the humidity was
+    assumed.
 
 ## Other rules that a user would notice
 - Survivable means no day beyond capacity, and not starving. A plan without stores never starves.

@@ -110,6 +110,15 @@ are fine. Spaces of every kind, such as no-break ones, are skipped around any ce
 in the header too. Other text outside a cell's quotes is a mistake. A mistake is reported with its
 file and line. With a record, `--days` goes by date.
 
+Every report from a record says what was read, after its first line and any notes:
+
+    Record: 2027-01-01 to 2027-01-03, 3 days. Humidity is taken as 80% on 1 day.
+
+The second sentence counts the days whose humidity is missing or empty, and is left out if there are
+none. **This line is how to spot a short record or a misnamed column.** A file that was cut off, or
+whose last days are caught between two quotes such as ditto marks, ends too early. Names aren't
+guessed at, so with a column headed `Humidity_percent`, the humidity is taken as 80% on every day.
+
 ## Stores and feeds
 [examples/stores.json](examples/stores.json) has this. Feeds need a record, and may share a date.
 

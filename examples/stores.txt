@@ -1,4 +1,5 @@
 Best: foam box. It burns 8.03 kg of honey and keeps the ceiling dry.
+Record: 2026-11-01 to 2027-03-31, 151 days.
 
    Setup               Honey kg  Loose days  Tight days  Beyond capacity  Verdict
 1  foam box                8.03          63          88                0  dry ceiling

@@ -5,7 +5,7 @@ import cli
 import io
 import system
 import ./plan { Plan }
-import ./record
+import ./record { Record }
 import ./report
 
 // Compares hive wraps and vents by the honey that a winter cluster burns, and by where water
@@ -25,10 +25,12 @@ fn report_error(exit_code: u8, message: Str) -> u8 {
 
 data Mistake { message: Text }
 
-fn read_plan(options: Options) -> Plan {
+fn read_plan_and_record(options: Options) -> (Plan, Record?) {
   source = io.reader_or_stdin(options.plan.path()).read_all()
   weather = options.weather else {
-    return plan.read(source) catch e { fail Mistake { message: plan.describe_mistake(e, source) } }
+    return (plan.read(source), none) catch e {
+      fail Mistake { message: plan.describe_mistake(e, source) }
+    }
   }
 
   record_source = io.reader(weather.path()).read_all()
@@ -36,14 +38,14 @@ fn read_plan(options: Options) -> Plan {
     fail Mistake { message: "{weather.text()}: line {e.line}: {e.reason}" }
   }
 
-  plan.read_with_record(source, days) catch e {
+  (plan.read_with_record(source, days), days) catch e {
     fail Mistake { message: plan.describe_mistake(e, source) }
   }
 }
 
 fn main() -> u8 {
   options = cli.read<Options>("huddle", reject_repeats: true) catch e { return cli.report(e) }
-  keepers_plan = read_plan(options) catch e {
+  (keepers_plan, weather) = read_plan_and_record(options) catch e {
     return match e {
       io.Error(unreadable) => report_error(2, "{unreadable}")
       Mistake(mistake) => report_error(1, mistake.message)
@@ -51,7 +53,7 @@ fn main() -> u8 {
   }
 
   ranked = keepers_plan.compare()
-  var output = report.summary(keepers_plan.colony, keepers_plan.hive, ranked)
+  var output = report.summary(keepers_plan.colony, keepers_plan.hive, ranked, weather)
   if options.days {
     output += "\n{report.every_day(keepers_plan.colony, ranked)}"
   }

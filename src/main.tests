@@ -315,14 +315,18 @@ fn sample_plan(days: Days) -> Plan {
   Plan { colony: Colony { bees: 15_000 }, hive: samples.two_deeps, setups, tally }
 }
 
-test "a record gives the report of a tally with a row for each of its days" (
+test "a record gives its dates, and the report of a tally with a row for each of its days" (
   days: Days,
   other_days: Days,
 ) with scenarios {
   with_tool(() => {
     from_tally = run_command("-", input: json.encode(sample_plan(days)))
-    expect from_tally.exit_code == 0
-    expect run_with_record(json.encode(sample_plan(other_days)), record_of(days)) == from_tally
+    expect from_tally.exit_code == 0 and from_tally.stderr == ""
+
+    (top, some(tables)) = from_tally.stdout.cut_text("\n\n") else panic("a report has tables")
+    span = "{date_of_day(0)} to {date_of_day(days.size - 1)}, {days.size.with_noun("day")}"
+    expect run_with_record(json.encode(sample_plan(other_days)), record_of(days))
+      == CommandResult { stdout: "{top}\nRecord: {span}.\n\n{tables}" }
   })
 }
 

@@ -2,11 +2,15 @@
 import csv
 import time { Date }
 import ./day { OutdoorTemperature, Percent }
-import ./season { TallyRow, max_days }
+import ./season { DayCount, TallyRow, assumed_humidity_percent, max_days }
 
 // A tally with a row for each day, in order from the first date.
-pub data Record { first_date: Date, tally: List<TallyRow> }
+pub data Record { first_date: Date, tally: List<TallyRow>, assumed_humidity_days: DayCount }
   where 1 <= tally.size <= max_days and tally.all(row => row.days == 1)
+
+pub fn Record.last_date(self) -> Date {
+  @first_date.plus_days(@tally.size - 1) else panic("each day of a record has a date")
+}
 
 pub fn Record.has_date(self, date: Date) -> Bool {
   0 <= time.days_between(@first_date, date) < @tally.size
@@ -17,6 +21,14 @@ pub data Mistake { line: Int, reason: Text }
 // Where each column that's read is in a row.
 data Columns { count: Int, date: Int, outdoor_c: Int, humidity_percent: Int? }
 
+// What one row says.
+data Reading { date: Date, outdoor_c: OutdoorTemperature, humidity_percent: Percent? }
+
+fn Reading.tally_row(self) -> TallyRow {
+  humidity_percent = @humidity_percent else assumed_humidity_percent
+  TallyRow { outdoor_c: @outdoor_c, days: 1, humidity_percent }
+}
+
 // Bytes that aren't UTF-8 are let through, since a column that's ignored may be in any encoding.
 pub fn read(source: [u8]) -> Record {
   leniency = csv.Leniency { trim_around_quotes: true }
@@ -26,25 +38,28 @@ pub fn read(source: [u8]) -> Record {
   header_line = reader.line
   columns = read_header(reader.row, header_line)
 
-  var dates = List<Date>(), tally = List<TallyRow>()
+  var readings = List<Reading>()
   while next_row(edit reader) {
     line = reader.line
-    if tally.size == max_days {
+    if readings.size == max_days {
       fail Mistake { line, reason: "a record can't have more than {max_days} days" }
     }
 
-    (date, row) = columns.read_day(reader.row, line)
-    if dates.last() is some(previous) and time.days_between(previous, date) != 1 {
-      fail Mistake { line, reason: "date must be the day after {previous}" }
+    reading = columns.read_day(reader.row, line)
+    if readings.last() is some(previous) and time.days_between(previous.date, reading.date) != 1 {
+      fail Mistake { line, reason: "date must be the day after {previous.date}" }
     }
 
-    dates.push(date)
-    tally.push(row)
+    readings.push(reading)
   }
 
-  first_date = dates.first()
+  first = readings.first()
     else fail Mistake { line: header_line, reason: "no day follows the header" }
-  Record { first_date, tally }
+  Record {
+    first_date: first.date,
+    tally: readings.map(reading => reading.tally_row()),
+    assumed_humidity_days: readings.count(reading => reading.humidity_percent is none),
+  }
 }
 
 // `trim` and `csv.repair` know only ASCII's spaces, so every other kind is made a plain one. This
@@ -90,7 +105,7 @@ fn find_column(names: [Text], wanted: Str, line: Int) -> Int? {
   names.find_where(name => name.trim() == wanted)
 }
 
-fn Columns.read_day(self, cells: [Text], line: Int) -> (Date, TallyRow) {
+fn Columns.read_day(self, cells: [Text], line: Int) -> Reading {
   // An extra cell may be half of a number that was written with a comma.
   if cells.size > @count {
     fail Mistake { line, reason: "the row has more cells than the header" }
@@ -102,10 +117,10 @@ fn Columns.read_day(self, cells: [Text], line: Int) -> (Date, TallyRow) {
     else fail Mistake { line, reason: "outdoor_c must be a number from -60 to 30" }
 
   humidity = cell_at(cells, @humidity_percent)
-  if humidity.is_empty() { return (date, TallyRow { outdoor_c, days: 1 }) }
+  if humidity.is_empty() { return Reading { date, outdoor_c, humidity_percent: none } }
   humidity_percent = read_percent(humidity)
     else fail Mistake { line, reason: "humidity_percent must be a number from 0 to 100" }
-  (date, TallyRow { outdoor_c, days: 1, humidity_percent })
+  Reading { date, outdoor_c, humidity_percent }
 }
 
 // A spreadsheet may leave off the empty cells at the end of a row.

@@ -68,6 +68,7 @@ fn expect_read_as(source: Str, days: Days) {
   record = read(source)
   expect record.first_date == leap_eve
   expect record.tally == days.map(((outdoor_c, humidity)) => one_day(outdoor_c, humidity else 80.0))
+  expect record.assumed_humidity_days == days.count(((_, humidity)) => humidity is none)
 }
 
 fn spaced(cell: Str) -> Text { some_spaces() + cell + some_spaces() }

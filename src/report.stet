@@ -7,18 +7,19 @@ import ./day { Day }
 import ./hive { Hive }
 import ./honey { Energy }
 import ./ranking { is_dripping, is_starving, is_survivable }
-import ./season { Season, Spell, seconds_a_day }
+import ./record { Record }
+import ./season { Season, Spell, assumed_humidity_percent, seconds_a_day }
 import ./stores { Ledger }
 import ./surface { Surface }
 
 // `ranked` has at least one season, and the best is first.
-pub fn summary(colony: Colony, hive: Hive, ranked: [Season]) -> Text {
-  claim result.starts_with(advice(ranked[0]) + fit_note(colony, hive) + "\n")
+pub fn summary(colony: Colony, hive: Hive, ranked: [Season], record: Record?) -> Text {
+  claim result.starts_with(advice(ranked[0]) + fit_note(colony, hive) + record_line(record) + "\n")
 
   var tables: List<Text> = [ranking_table(ranked)]
   if ranked[0].ledger is not none { tables.push(stores_table(ranked)) }
   tables += [condensation_table(ranked), coldest_day_table(colony, ranked)]
-  "{advice(ranked[0])}{fit_note(colony, hive)}\n{tables.join("\n")}"
+  "{advice(ranked[0])}{fit_note(colony, hive)}{record_line(record)}\n{tables.join("\n")}"
 }
 
 // A table for each setup, with a line for each date of the record, or else for each row of the
@@ -118,6 +119,20 @@ fn fit_note(colony: Colony, hive: Hive) -> Text {
   } else {
     ""
   }
+}
+
+// A record that was cut short or has a misnamed column is still valid, so this says what was read.
+fn record_line(weather: Record?) -> Text {
+  record = weather else return ""
+  assumed = if record.assumed_humidity_days == 0 {
+    ""
+  } else {
+    " Humidity is taken as {assumed_humidity_percent}% "
+      + "on {record.assumed_humidity_days.with_noun("day")}."
+  }
+
+  "Record: {record.first_date} to {record.last_date()}, {record.tally.size.with_noun("day")}."
+    + "{assumed}\n"
 }
 
 fn verdict(season: Season) -> Str {

@@ -131,7 +131,7 @@ test "the printed report keeps the rules for any plan" (
   })
 
   ranked = Plan { colony: bees, hive, setups, tally, honey_price_per_kg }.compare()
-  report = "{summary(bees, hive, ranked)}{every_day(bees, ranked)}"
+  report = "{summary(bees, hive, ranked, none)}{every_day(bees, ranked)}"
   expect not report.contains("NaN") and not report.contains("Infinity")
 
   lines = lines_of(report).filter(line => not line.starts_with("Note: "))

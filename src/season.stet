@@ -15,11 +15,14 @@ pub const max_days = 366
 
 pub type DayCount = Int where 0 <= it <= max_days
 
+// What the outdoor humidity is taken to be where the keeper doesn't give it.
+pub const assumed_humidity_percent = 80.0
+
 // The days of the season that had one mean temperature.
 pub data TallyRow is Json {
   outdoor_c: OutdoorTemperature,
   days: DayCount,
-  humidity_percent: Percent = 80.0,
+  humidity_percent: Percent = assumed_humidity_percent,
 }
 
 // A row of the tally, and what each of its days is like in the hive.

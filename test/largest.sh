@@ -69,6 +69,7 @@ awk 'BEGIN {
 } > fed.json
 
 "$PROGRAM" fed.json --weather year.csv --days > fed
+grep -qxF 'Record: 2028-01-01 to 2028-12-31, 366 days. Humidity is taken as 80% on 366 days.' fed
 
 # Each setup's honey, day counts and water, whatever its rank.
 totals() {
@@ -108,7 +109,7 @@ awk '
 # All that follows the advice, in no order, and without the ranks or the column that's named.
 figures() {
   awk -v column="$2" '
-    NR <= 3 { next }
+    NR == 1 || /Beyond capacity/ { next }
     $2 ~ /^s[0-9]+$/ { $1 = ""; if (column) $column = ""; $0 = $0 }
     { $1 = $1; print }
   ' "$1" | sort

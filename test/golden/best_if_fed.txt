@@ -1,5 +1,6 @@
 No setup is survivable without feeding. Best if fed: foam lid. It needs 3.84 kg more by 2027-01-22.
 Note: the tightest ball is 24.3 cm across, and the hive allows 18.0 cm. Real bees may burn more honey.
+Record: 2026-11-01 to 2027-03-31, 151 days. Humidity is taken as 80% on 151 days.
 
    Setup       Honey kg  Loose days  Tight days  Beyond capacity  Verdict
 1  foam lid        8.84          58          93                0  not survivable, starves

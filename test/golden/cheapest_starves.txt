@@ -1,4 +1,5 @@
 Best: foam lid. It burns 0.63 kg of honey and keeps the ceiling dry. Total cost: 11.01.
+Record: 2026-12-29 to 2027-01-04, 7 days. Humidity is taken as 80% on 7 days.
 
    Setup               Honey kg  Total cost  Loose days  Tight days  Beyond capacity  Verdict
 1  foam lid                0.63       11.01           1           6                0  dry ceiling

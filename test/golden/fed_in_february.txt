@@ -1,4 +1,5 @@
 Best: foam box. It burns 7.69 kg of honey and keeps the ceiling dry.
+Record: 2026-11-01 to 2027-03-31, 151 days. Humidity is taken as 80% on 151 days.
 
    Setup            Honey kg  Loose days  Tight days  Beyond capacity  Verdict
 1  foam box             7.69          79          72                0  dry ceiling

@@ -1,4 +1,5 @@
 Best: foam lid. It burns 0.35 kg of honey and keeps the ceiling dry.
+Record: 2028-02-27 to 2028-03-02, 5 days. Humidity is taken as 80% on 1 day.
 
    Setup     Honey kg  Loose days  Tight days  Beyond capacity  Verdict
 1  foam lid      0.35           2           3                0  dry ceiling
