@@ -362,6 +362,33 @@ test "a misnamed humidity column isn't guessed at, but shows as assumed" with sc
   )
 }
 
+test "a record with odd spaces gives the report for its own humidity" with scenarios {
+  expect_bare_or_lid_report(
+    "odd_spaces",
+    "\u{a0}date,outdoor_c,humidity_percent\u{a0}\n2027-01-01,2\u{a0},100\n"
+      + "2027-01-02\u{2009},4,\u{a0}\n2027-01-03,3,\u{202f}95\n",
+  )
+}
+
+test "a record with spaces beside its quotes gives its report" with scenarios {
+  expect_bare_or_lid_report(
+    "spaced_quotes",
+    "\"date\" , outdoor_c, \"note, if any\", \"humidity_percent\"\r\n"
+      + "2027-01-01, -3.5, \"snow, wind\", 70\r\n"
+      + "2027-01-02, \"-12\" , \"6\"\" of snow, \"\"dry\"\", \r\nand more\"\t, \"\" \r\n"
+      + " \"2027-01-03\",\u{a0}\"-7\",,\" 85 \" \r\n",
+  )
+}
+
+test "text after a closing quote is reported with its file and line" with scenarios {
+  weather =
+    "date, outdoor_c, note\n2027-01-01, -3.5, \"snow,\nwind\" \n2027-01-02, \"-1\" 2, calm\n"
+  with_tool(() => {
+    expect run_with_record(golden_file("bare_or_lid.json"), weather)
+      == refusal("winter.csv: line 4: there's text after a cell's closing quote")
+  })
+}
+
 // The ways that a row can end after its temperature.
 table HumidityCell | text: Str | is_given: Bool {
   left_off         | ""        | false
