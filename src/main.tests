@@ -686,3 +686,13 @@ test "prices and costs change no other figure or verdict" (
     expect figures_in(reports[1]) == figures_in(reports[0])
   })
 }
+
+// Its tally has a row of 0 days, on which the notched box would have too little air too.
+test "each setup that lets in too little air is noted, and keeps its rank" with scenarios {
+  expect_saved_report("shut_box")
+}
+
+test "a note on air comes after the one on the ball, and before the record's line" with scenarios {
+  weather = "date,outdoor_c\n2026-12-29,-8\n2026-12-30,-14.5\n2026-12-31,-19\n"
+  expect_saved_report_with_record("shut_and_narrow", weather, "--days")
+}
