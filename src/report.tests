@@ -1,4 +1,5 @@
 import time { Date }
+import ./cluster
 import ./day { OutdoorTemperature, Percent }
 import ./hive { Setup }
 import ./money { Money }
@@ -92,6 +93,59 @@ test "a temperature just below zero has no minus sign" {
   expect degrees(-0.06) == "-0.1"
 }
 
+fn air_note_for(name: Str) -> Text {
+  "Note: {name} lets in too little air. Real bees may suffocate."
+}
+
+// The lines between the advice and the first table, in a hive that has room for the ball.
+fn notes_on(ranked: [Season]) -> List<Text> {
+  (top, _) = summary(colony, samples.two_deeps, ranked, none).cut_text("\n\n")
+  lines_of(top)[1..]
+}
+
+fn aired(spell: Spell, litres_a_minute: F64) -> Spell {
+  Spell { ..spell, day: Day { ..spell.day, airflow_m3_s: litres_a_minute / 1000.0 / 60.0 } }
+}
+
+table Draft   | litres_a_watt: F64 | is_too_little: Bool {
+  ample       | 5.0                | false
+  just_enough | 0.020_000_001      | false
+  just_short  | 0.019_999_999      | true
+  sealed      | 0.0                | true
+}
+
+type Watts = F64 where 0.001 <= it <= 12_000.0
+type FewDays = Int where 0 <= it <= 2
+data DrawnRow { days: FewDays, state: cluster.State, heat_w: Watts, draft: Draft }
+
+test "a setup gets one note on air, in the ranking's order, just when some day has too little" (
+  setups: [[DrawnRow; 2]; 3],
+  has_starved: Bool,
+) {
+  var ranked = List<Season>(), due = List<Text>()
+  for index, rows in setups {
+    // The first day is the coldest, and is never the one that's short of air.
+    coldest = Spell { ..aired(spell(1, :tight, dry, 30.0), 9.0), outdoor_c: -30.0 }
+    later = rows.map(row => {
+      aired(spell(row.days, row.state, dry, row.heat_w), row.heat_w * row.draft.litres_a_watt)
+    })
+
+    season = Season { name: "s{9 - index}", spells: [coldest] + later }
+    ranked.push(if has_starved { starved(season) } else { season })
+    if rows.any(row => row.days != 0 and row.draft.is_too_little) {
+      due.push(air_note_for(season.name))
+    }
+  }
+
+  expect notes_on(ranked) == due
+}
+
+test "exactly 0.02 L/min for each watt isn't too little" {
+  exact = aired(spell(1, :tight, dry, 50.0), 1.0)
+  expect exact.day.airflow_m3_s * 60_000.0 == 0.02 * 50.0
+  expect notes_on([Season { name: "a", spells: [exact] }]).is_empty()
+}
+
 type HiveTemperature = F64 where -60.0 <= it <= 35.0
 type WholePercent = Int where 0 <= it <= 100
 
@@ -133,6 +187,16 @@ test "the printed report keeps the rules for any plan" (
   ranked = Plan { colony: bees, hive, setups, tally, honey_price_per_kg }.compare()
   report = "{summary(bees, hive, ranked, none)}{every_day(bees, ranked)}"
   expect not report.contains("NaN") and not report.contains("Infinity")
+
+  // Whatever the limit is, bees that would run out of oxygen are never left without a note. A litre
+  // of air has 0.21 L of it, and each litre of that burns 21 kJ of sugar.
+  for season in ranked {
+    suffocates = season.spells.any(spell => {
+      spell.day.cluster.heat_w > spell.day.airflow_m3_s * 1000.0 * 0.21 * 21_000.0
+    })
+
+    if suffocates { expect report.contains(air_note_for(season.name)) }
+  }
 
   lines = lines_of(report).filter(line => not line.starts_with("Note: "))
   var has_dripped = false, has_killed = false
