@@ -26,6 +26,7 @@
 15. Spaces around a record's cells, quoted or not, never change the report.
 16. A record's report gives the dates that were counted, and on how many days the humidity was
     assumed.
+17. A setup gets the note on air just when it lets in too little on some day.
 
 ## Other rules that a user would notice
 - Survivable means no day beyond capacity, and not starving. A plan without stores never starves.

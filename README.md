@@ -55,6 +55,15 @@ tally. The two are compared unrounded, so they may print the same.
 
     Note: the tightest ball is 24.3 cm across, and the hive allows 18.0 cm. Real bees may burn more honey.
 
+A setup lets in **too little air** if, on any day, its air is under 0.02 L/min for each watt of the
+bees' heat, both unrounded. Days beyond capacity and days after starving count, and a tally row of
+0 days doesn't. Each such setup gets this line, in the ranking's order, after the first line and any
+note on the tightest ball. It changes no figure, verdict or rank, so such a setup can still be "Best".
+
+    Note: shut box lets in too little air. Real bees may suffocate.
+
+The limit is rough, and **having no note doesn't show that the air is enough.**
+
 It exits with 1 for a mistake in the plan or the record, 2 for a wrong command line or a file that
 can't be read, and 3 if it can't write the report. A closed pipe, as with `| head`, ends it quietly
 with 141. Give `-` as the plan to read standard input.

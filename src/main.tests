@@ -101,9 +101,10 @@ fn tightest_width_cm(colony: Colony) -> F64 {
 
 fn expect_note_just_if_too_wide(colony: Colony, hive: Hive, weather: TallyRow) {
   tally: List<TallyRow> = [TallyRow { ..weather, days: 1 }]
-  source = json.encode(Plan { colony, hive, setups: [samples.bare], tally })
+  written = Plan { colony, hive, setups: [samples.bare], tally }
+  day = written.compare()[0].spells[0].day
   with_tool(() => {
-    run = run_command("-", input: source)
+    run = run_command("-", input: json.encode(written))
     expect run.exit_code == 0 and run.stderr == ""
 
     ball_cm = tightest_width_cm(colony)
@@ -112,8 +113,14 @@ fn expect_note_just_if_too_wide(colony: Colony, hive: Hive, weather: TallyRow) {
     note = "Note: the tightest ball is {ball_cm.to_fixed(1)} cm across, "
       + "and the hive allows {sides_cm[0].to_fixed(1)} cm. Real bees may burn more honey."
 
-    expect run.stdout.lines()[1] == if is_too_wide { note } else { "" }
-    expect run.stdout.count("Note:") == if is_too_wide { 1 } else { 0 }
+    var notes = List<Text>()
+    if is_too_wide { notes.push(note) }
+    if day.airflow_m3_s * 60_000.0 / day.cluster.heat_w < 0.02 {
+      notes.push("Note: bare lets in too little air. Real bees may suffocate.")
+    }
+
+    expect run.stdout.lines()[1..notes.size + 2].map(line => "{line}") == notes + [""]
+    expect run.stdout.count("Note:") == notes.size
   })
 }
 

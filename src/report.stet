@@ -14,12 +14,19 @@ import ./surface { Surface }
 
 // `ranked` has at least one season, and the best is first.
 pub fn summary(colony: Colony, hive: Hive, ranked: [Season], record: Record?) -> Text {
-  claim result.starts_with(advice(ranked[0]) + fit_note(colony, hive) + record_line(record) + "\n")
+  claim result.starts_with(
+    advice(ranked[0])
+      + fit_note(colony, hive)
+      + ranked.map(season => air_note(season)).join("")
+      + record_line(record)
+      + "\n"
+  )
 
   var tables: List<Text> = [ranking_table(ranked)]
   if ranked[0].ledger is not none { tables.push(stores_table(ranked)) }
   tables += [condensation_table(ranked), coldest_day_table(colony, ranked)]
-  "{advice(ranked[0])}{fit_note(colony, hive)}{record_line(record)}\n{tables.join("\n")}"
+  notes = fit_note(colony, hive) + ranked.map(season => air_note(season)).join("")
+  "{advice(ranked[0])}{notes}{record_line(record)}\n{tables.join("\n")}"
 }
 
 // A table for each setup, with a line for each date of the record, or else for each row of the
@@ -116,6 +123,37 @@ fn fit_note(colony: Colony, hive: Hive) -> Text {
   if ball_cm > room_cm {
     "Note: the tightest ball is {ball_cm.to_fixed(1)} cm across, "
       + "and the hive allows {room_cm.to_fixed(1)} cm. Real bees may burn more honey.\n"
+  } else {
+    ""
+  }
+}
+
+// Air at about two thirds of this rate holds just the oxygen that the bees use.
+const least_litres_a_minute_per_w = 0.02
+
+fn litres_a_minute(day: Day) -> F64 { day.airflow_m3_s * 60_000.0 }
+
+fn has_too_little_air(day: Day) -> Bool {
+  litres_a_minute(day) < least_litres_a_minute_per_w * day.cluster.heat_w
+}
+
+// Like `is_too_narrow`, this uses none of the code's helpers.
+spec fn is_ever_short_of_air(season: Season) -> Bool {
+  any spell in season.spells {
+    spell.days != 0 and spell.day.airflow_m3_s * 60_000.0 < 0.02 * spell.day.cluster.heat_w
+  }
+}
+
+// The model leaves out stale air, so it would reward a hive that's all but shut.
+fn air_note(season: Season) -> Text {
+  claim if is_ever_short_of_air(season) {
+    result.starts_with("Note: {season.name} lets in too little air.")
+  } else {
+    result.is_empty()
+  }
+
+  if spells_that_came(season).any(spell => has_too_little_air(spell.day)) {
+    "Note: {season.name} lets in too little air. Real bees may suffocate.\n"
   } else {
     ""
   }
@@ -264,7 +302,7 @@ fn day_cells(colony: Colony, day: Day) -> List<Text> {
     "{(packing / colony.tightest_bees_per_cm3 * 100.0).to_fixed(0)}%",
     degrees(day.inside_c),
     "{air.relative_percent(day.inside_c, day.humidity).to_fixed(0)}%",
-    (day.airflow_m3_s * 60_000.0).to_fixed(1),
+    litres_a_minute(day).to_fixed(1),
     day.cluster.heat_w.to_fixed(1),
     grams_a_day(honey.kg_per_second(day.cluster.heat_w)).to_fixed(0),
   ]

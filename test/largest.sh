@@ -132,3 +132,11 @@ awk '
     exit failed || dry < 2
   }
 ' priced
+
+# With every hive all but shut, each setup is noted, in the ranking's order.
+sed 's/"entrance_cm2": 20,"top_vent_cm2": [0-9]*/"entrance_cm2": 0.5/' priced.json > shut.json
+"$PROGRAM" shut.json --weather year.csv > shut
+
+awk '$1 ~ /^[0-9]+$/ { print "Note: " $2 " lets in too little air. Real bees may suffocate." }' \
+  shut > due
+sed -n 2,101p shut | diff due -
