@@ -1,10 +1,7 @@
 # Notes
 
 ## Open questions about the spec
-- Should a cheaper setup ever beat a drier one? The ticket on costs puts survivable setups cheapest
-  first. Rules 3 and 7 forbid that if the cheaper one drips and the other is dry, or if its ceiling
-  collects at least 0.1 kg more. The ticket doesn't name those rules, so they hold, and cost decides
-  the rest. So "Best" isn't always the cheapest.
+None.
 
 ## Rules that must always hold
 1. Every day in my tally is counted once: as loose, as tight or as beyond the bees' capacity.
@@ -35,7 +32,8 @@
 - Any water or frost on the ceiling is a drip, however little. Wet walls or a wet floor aren't.
 - A survivable setup that drips is above a dry one that kills the colony.
 - With a price, each place goes to the cheapest survivable setup that rules 3 and 7 allow there. For
-  that, ceilings are compared by their unrounded difference, and not in steps of 0.1 kg.
+  that, ceilings are compared by their unrounded difference, and not in steps of 0.1 kg. So "Best"
+  isn't always the cheapest, and "Best if fed" doesn't go by money at all.
 - A total cost is rounded once, to the nearest hundredth, and that figure is both printed and
   compared. One that's just halfway, such as 1.005, may be rounded either way.
 - The equations, units, ranges and exit codes are those in README.md.

@@ -183,9 +183,10 @@ Best: foam lid. It burns 9.99 kg of honey and keeps the ceiling dry. Total cost:
 
 Survivable setups go cheapest first, with two exceptions. **However cheap it is, a setup that drips
 stays below** every survivable one that's dry, and below every one whose ceiling collects at least
-0.1 kg less, unrounded. Each place goes to the cheapest setup that this allows. Totals that print
-the same go in the order that they'd have without a price, and so do the setups that aren't
-survivable, which come last.
+0.1 kg less, unrounded. Each place goes to the cheapest setup that this allows. Of those that it
+allows there, totals that print the same go in the order that they'd have without a price. So one
+that's held down can lose a tie that it would have won. The setups that aren't survivable come last,
+in the order that they'd have without a price.
 
 ## The model
 Each day is a steady state, in which these all hold at once:
