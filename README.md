@@ -58,7 +58,7 @@ tally. The two are compared unrounded, so they may print the same.
 A setup lets in **too little air** if, on any day, its air is under 0.02 L/min for each watt of the
 bees' heat, both unrounded. Days beyond capacity and days after starving count, and a tally row of
 0 days doesn't. Each such setup gets this line, in the ranking's order, after the first line and any
-note on the tightest ball. It changes no figure, verdict or rank, so such a setup can still be "Best".
+note on the tightest ball. It changes no figure, verdict or rank, so the setup can still be "Best".
 
     Note: shut box lets in too little air. Real bees may suffocate.
 
@@ -245,12 +245,14 @@ Proved of the comparison, before it's printed, for every plan:
   difference of 0.100001 kg, for ceilings that collect up to 1,000 tonnes. Exactly 0.1 kg is only
   tested.
 
-Of the printed report, just two things are proved:
+Of the printed report, just three things are proved:
 - A setup's verdict says "not survivable" just when it has a day beyond capacity or starves. It adds
   "starves" just when it starves, and ends in "drips" just when water collects on its ceiling.
   Putting that verdict on the setup's row is only tested.
 - The note about the tightest ball comes under the first line just when that ball is wider than a
   side of the hive. Its two figures are only tested.
+- A setup gets the note on air just when, on some day, the air that the solver finds is under
+  0.02 L/min for each watt. These notes follow any on the ball, in the ranking's order.
 
 Only tested:
 - **The physics** that finds the hive's temperature, airflow and wet surfaces, a loose ball's exact
@@ -259,11 +261,15 @@ Only tested:
   the outdoor air, the draft and each surface must follow their own laws.
 - **Reading the plan,** with each range, default and material, and names that look the same.
 - **Reading the record,** with its columns, dates and ranges, and the line of each mistake.
+  Generated records, with spaces of every kind around their cells, quoted or not, must read back as
+  the days that were written.
+- **The record's line** in the report. For generated records, it must give the dates that `--days`
+  shows, and the number of days without a humidity.
 - **Printing the report,** including its first line, the order of the rows, the honey, the day
   counts, the condensation totals, the humidity and the choice of the coldest day. Whole reports are
   compared with saved ones. In the reports of generated plans, the days must add up, the ball must
-  keep to the packing limit, a setup that drips must be below the survivable dry ones, and the note
-  must be there when it's due.
+  keep to the packing limit, a setup that drips must be below the survivable dry ones, each note
+  must be there when it's due, and bees whose air hasn't the oxygen for their heat must get one.
 - **Printing the stores,** with Lowest, Left, Short and the date. For generated winters, the table is
   compared with a plain day-by-day count, and what it calls short is fed back in, with and without
   the last 0.01 kg.
