@@ -703,3 +703,65 @@ test "a note on air comes after the one on the ball, and before the record's lin
   weather = "date,outdoor_c\n2026-12-29,-8\n2026-12-30,-14.5\n2026-12-31,-19\n"
   expect_saved_report_with_record("shut_and_narrow", weather, "--days")
 }
+
+test "a cheap setup is held below a dear one whose ceiling is much drier" with scenarios {
+  expect_saved_report("held_down")
+}
+
+test "a setup that's held down loses a tie that it would have won" with scenarios {
+  expect_saved_report("lost_tie")
+}
+
+test "one report can have all six verdicts" with scenarios { expect_saved_report("every_verdict") }
+
+test "a fanned day is shown by its date, beside the stores and the price" with scenarios {
+  weather = "date,outdoor_c\n2027-03-30,-9\n2027-03-31,2\n2027-04-01,14\n2027-04-02,30\n"
+  expect_saved_report_with_record("fanned_day", weather, "--days")
+}
+
+// A plan of one line, with a bare hive and no tally. `more` goes after its last field.
+fn bare_plan(bees: Int, more: Str = "") -> Text {
+  "\{\"colony\": \{\"bees\": {bees}}, \"hive\": {json.encode(samples.two_deeps)}, "
+    + "\"setups\": [{json.encode(samples.bare)}]{more}}"
+}
+
+test "a tally that's beside a record has to be one season long" with scenarios {
+  tally = `, "tally": [{"outdoor_c": 0, "days": 200}, {"outdoor_c": -5, "days": 167}]`
+  with_tool(() => {
+    expect run_with_record(bare_plan(15_000, tally), new_year_week)
+      == refusal("line 1: tally must add up to between 1 and 366 days")
+  })
+}
+
+test "the bees have to fit in the hive with a record too" with scenarios {
+  with_tool(() => {
+    expect run_with_record(bare_plan(165_169), new_year_week)
+      == refusal("the plan has more bees than fit in the hive at tightest_bees_per_cm3")
+  })
+}
+
+test "if the record and the plan both have a mistake, the record's is reported" with scenarios {
+  with_tool(() => {
+    expect run_with_record(bare_plan(1), new_year_week.replace("2026-12-31,-19\n", ""))
+      == refusal("winter.csv: line 4: date must be the day after 2026-12-30")
+  })
+}
+
+test "a tally that's missing or null is a mistake just when there's no record" with scenarios {
+  (tally, message) = each(("", "tally is needed"), (`, "tally": null`, "tally is null"))
+  with_tool(() => {
+    expect run_command("-", input: bare_plan(each(15_000, 165_169), tally))
+      == refusal("line 1: {message}")
+    expect run_with_record(bare_plan(15_000, tally), new_year_week).exit_code == 0
+  })
+}
+
+test "a feed without a record is reported before a cost without a price" with scenarios {
+  source = with_stores(with_cost("6"), one_feed_on("2027-02-01"))
+  with_tool(() => {
+    expect run_command("-", input: source)
+      == refusal("the plan has feeds, which need a weather record")
+    expect run_with_record(source, new_year_week)
+      == refusal("the plan has a cost, which needs a honey_price_per_kg")
+  })
+}
