@@ -25,27 +25,26 @@ fn report_error(exit_code: u8, message: Str) -> u8 {
 
 data Mistake { message: Text }
 
+fn read_record(file: cli.File) -> Record {
+  source = io.reader(file.path()).read_all()
+  record.read(source) catch e {
+    fail Mistake { message: "{file.text()}: line {e.line}: {e.reason}" }
+  }
+}
+
 fn read_plan_and_record(options: Options) -> (Plan, Record?) {
   source = io.reader_or_stdin(options.plan.path()).read_all()
-  weather = options.weather else {
-    return (plan.read(source), none) catch e {
-      fail Mistake { message: plan.describe_mistake(e, source) }
-    }
-  }
-
-  record_source = io.reader(weather.path()).read_all()
-  days = record.read(record_source) catch e {
-    fail Mistake { message: "{weather.text()}: line {e.line}: {e.reason}" }
-  }
-
-  (plan.read_with_record(source, days), days) catch e {
+  keepers_record = options.weather.map(file => read_record(file))
+  keepers_plan = plan.read(source, keepers_record) catch e {
     fail Mistake { message: plan.describe_mistake(e, source) }
   }
+
+  (keepers_plan, keepers_record)
 }
 
 fn main() -> u8 {
   options = cli.read<Options>("huddle", reject_repeats: true) catch e { return cli.report(e) }
-  (keepers_plan, weather) = read_plan_and_record(options) catch e {
+  (keepers_plan, keepers_record) = read_plan_and_record(options) catch e {
     return match e {
       io.Error(unreadable) => report_error(2, "{unreadable}")
       Mistake(mistake) => report_error(1, mistake.message)
@@ -53,7 +52,7 @@ fn main() -> u8 {
   }
 
   ranked = keepers_plan.compare()
-  var output = report.summary(keepers_plan.colony, keepers_plan.hive, ranked, weather)
+  var output = report.summary(keepers_plan.colony, keepers_plan.hive, ranked, keepers_record)
   if options.days {
     output += "\n{report.every_day(keepers_plan.colony, ranked)}"
   }

@@ -6,7 +6,7 @@ import ./cluster { Colony }
 import ./day { OutdoorTemperature, Percent, Weather }
 import ./hive { Hive, Setup }
 import ./money { Money }
-import ./plan { Plan }
+import ./plan { Plan, PlanWith }
 import ./samples
 import ./season { TallyRow }
 import ./stores { Feed, Stores }
@@ -101,7 +101,7 @@ fn tightest_width_cm(colony: Colony) -> F64 {
 
 fn expect_note_just_if_too_wide(colony: Colony, hive: Hive, weather: TallyRow) {
   tally: List<TallyRow> = [TallyRow { ..weather, days: 1 }]
-  written = Plan { colony, hive, setups: [samples.bare], tally }
+  written: Plan = PlanWith { colony, hive, setups: [samples.bare], tally }
   day = written.compare()[0].spells[0].day
   with_tool(() => {
     run = run_command("-", input: json.encode(written))
@@ -319,7 +319,7 @@ fn sample_plan(days: Days) -> Plan {
   })
 
   setups: List<Setup> = [samples.bare, samples.foam_lid]
-  Plan { colony: Colony { bees: 15_000 }, hive: samples.two_deeps, setups, tally }
+  PlanWith { colony: Colony { bees: 15_000 }, hive: samples.two_deeps, setups, tally }
 }
 
 test "a record gives its dates, and the report of a tally with a row for each of its days" (
@@ -525,7 +525,7 @@ test "stores add no column to a tally's days" with scenarios {
 // The cells after the name in the Stores table, for the setup "bare".
 fn stores_cells(days: Days, stores: Stores) -> List<Text> {
   run = run_with_record(
-    json.encode(Plan { ..sample_plan(days), stores, first_date: date_of_day(0) }),
+    json.encode(PlanWith { ..sample_plan(days), stores, first_date: date_of_day(0) }),
     record_of(days),
   )
   (_, some(rows)) = run.stdout.cut_text("Runs out\n") else panic("the report has stores")
@@ -677,8 +677,8 @@ test "prices and costs change no other figure or verdict" (
 ) with scenarios {
   setups: List<Setup> = [samples.bare, Setup { ..samples.foam_lid, name: "lid" }]
   stores = stores_of(days, start, feeds)
-  unpriced = Plan { ..sample_plan(days), setups, stores, first_date: date_of_day(0) }
-  priced = Plan {
+  unpriced = PlanWith { ..sample_plan(days), setups, stores, first_date: date_of_day(0) }
+  priced = PlanWith {
     ..unpriced,
     setups: List.filled_by(2, i => Setup { ..setups[i], cost: money[i] }),
     honey_price_per_kg: money[2],

@@ -24,69 +24,73 @@ type Tally = List<TallyRow> where is_one_season(it), "must add up to between 1 a
 
 fn is_one_season(tally: [TallyRow]) -> Bool { 1 <= tally.sum(row => row.days) <= season.max_days }
 
-pub data Plan {
+// `T` is the tally's type. It's `Tally?` just while a plan is read beside a weather record, which
+// lets the plan leave out its tally, and have feeds.
+pub data PlanWith<T: Json> {
   colony: Colony,
   hive: Hive,
   setups: Setups,
-  tally: Tally,
+  tally: T,
   stores: Stores? = none,
   honey_price_per_kg: Money? = none,
   first_date: Date? = none,  // Set if the tally is a weather record's.
 }
   where colony.confined_to(hive.volume_cm3()) is not none,
     "has more bees than fit in the hive at tightest_bees_per_cm3",
-    first_date is not none or (stores?.feeds.is_empty() else true),
+    T.is_optional or first_date is not none or (stores?.feeds.is_empty() else true),
     "has feeds, which need a weather record",
     honey_price_per_kg is not none or setups.all(setup => setup.cost is none),
     "has a cost, which needs a honey_price_per_kg"
 
-pub Plan is Json { skip first_date }
+pub PlanWith<T: Json> is Json { skip first_date }
 
-// The same file when it comes with a weather record, and so needs no tally.
-data PlanForRecord {
-  colony: Colony,
-  hive: Hive,
-  setups: Setups,
-  tally: Tally? = none,
-  stores: Stores? = none,
-  honey_price_per_kg: Money? = none,
+// A plan that has its days, from its own tally or from a record.
+pub type Plan = PlanWith<Tally> where it.first_date is none or it.tally.all(row => row.days == 1)
+
+// Reads a plan. If there's a record, its days take the place of any tally that the plan has.
+pub fn read(source: [u8], record: Record? = none) -> Plan {
+  claim if succeeds and record is some(dated) {
+    identical(result.tally, dated.tally) and result.first_date == dated.first_date
+  }
+
+  match record {
+    none => decode<Tally>(source)
+    some(dated) => with_record(decode<Tally?>(source), dated)
+  }
 }
-  where colony.confined_to(hive.volume_cm3()) is not none,
-    "has more bees than fit in the hive at tightest_bees_per_cm3",
-    honey_price_per_kg is not none or setups.all(setup => setup.cost is none),
-    "has a cost, which needs a honey_price_per_kg"
-
-PlanForRecord is Json
 
 // Fails on a name that it doesn't know, so that a misspelled wrap isn't taken for no wrap.
-pub fn read(source: [u8]) -> Plan { json.decode_strict<Plan>(source, accepts_non_finite: false) }
+fn decode<T: Json + Owned>(source: [u8]) -> PlanWith<T> {
+  json.decode_strict<PlanWith<T>>(source, accepts_non_finite: false)
+}
 
-// Reads a plan, and puts the record's days in place of any tally that it has.
-pub fn read_with_record(source: [u8], record: Record) -> Plan {
-  claim if succeeds {
-    identical(result.tally, record.tally) and result.first_date == record.first_date
+fn with_record(take written: PlanWith<Tally?>, record: Record) -> Plan {
+  // `..written` can't change the tally's type. This pattern has no `..`, so that the compiler won't
+  // let a new field be left behind.
+  PlanWith { colony, hive, setups, stores, honey_price_per_kg, tally: _, first_date: _ } =
+    take written
+  if stores is some(supply) { check_feed_dates(supply, record) }
+
+  tally: Tally = record.tally
+  PlanWith {
+    colony,
+    hive,
+    setups,
+    stores,
+    honey_price_per_kg,
+    tally,
+    first_date: record.first_date,
   }
+}
 
-  written = json.decode_strict<PlanForRecord>(source, accepts_non_finite: false)
-  if written.stores is some(stores) {
-    for index, feed in stores.feeds {
-      if not record.has_date(feed.date) {
-        fail json.Error {
-          path: "stores.feeds[{index}].date",
-          reason: "must be one of the weather record's dates",
-        }
+fn check_feed_dates(stores: Stores, record: Record) {
+  for index, feed in stores.feeds {
+    if not record.has_date(feed.date) {
+      fail json.Error {
+        path: "stores.feeds[{index}].date",
+        reason: "must be one of the weather record's dates",
       }
     }
-  }
-
-  Plan {
-    colony: written.colony,
-    hive: written.hive,
-    setups: written.setups,
-    tally: record.tally,
-    stores: written.stores,
-    honey_price_per_kg: written.honey_price_per_kg,
-    first_date: record.first_date,
   }
 }
 

@@ -3,7 +3,7 @@ import ./cluster
 import ./day { OutdoorTemperature, Percent }
 import ./hive { Setup }
 import ./money { Money }
-import ./plan { Plan }
+import ./plan { Plan, PlanWith }
 import ./samples { dry, just_fed, spell, starved, wet }
 import ./season { TallyRow }
 
@@ -184,7 +184,8 @@ test "the printed report keeps the rules for any plan" (
     days,
   })
 
-  ranked = Plan { colony: bees, hive, setups, tally, honey_price_per_kg }.compare()
+  written: Plan = PlanWith { colony: bees, hive, setups, tally, honey_price_per_kg }
+  ranked = written.compare()
   report = "{summary(bees, hive, ranked, none)}{every_day(bees, ranked)}"
   expect not report.contains("NaN") and not report.contains("Infinity")
 
