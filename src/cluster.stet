@@ -46,6 +46,8 @@ pub fn Colony.radius_m(self, bees_per_cm3: F64) -> F64 {
   (volume_cm3 * 3.0 / (4.0 * pi)).cbrt() / 100.0
 }
 
+pub fn Colony.tightest_width_cm(self) -> F64 { @radius_m(@tightest_bees_per_cm3) * 200.0 }
+
 // Keeps the ball from spreading beyond the hive. Returns none if even the tightest ball won't fit.
 pub fn Colony.confined_to(self, room_cm3: F64) -> Colony? {
   claim if result is some(confined) { confined.tightest_bees_per_cm3 == @tightest_bees_per_cm3 }

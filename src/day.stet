@@ -32,6 +32,8 @@ pub data Day {
   fog_kg_s: F64,  // Water that saturated air can't hold.
 }
 
+pub fn Day.litres_a_minute(self) -> F64 { @airflow_m3_s * 60_000.0 }
+
 // The water that collects on a surface. Fog settles on the floor.
 pub fn Day.water_kg_s(self, surface: Surface) -> F64 {
   match surface {

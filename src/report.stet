@@ -1,9 +1,9 @@
 // Writes the comparison out for the keeper. Every table keeps the order of the ranking.
-import math { pi }
 import unicode
 import ./air
 import ./cluster { Colony }
 import ./day { Day }
+import ./hazards
 import ./hive { Hive }
 import ./honey { Energy }
 import ./ranking { is_dripping, is_starving, is_survivable }
@@ -49,7 +49,7 @@ pub fn every_day(colony: Colony, ranked: [Season]) -> Text {
 fn tally_rows(colony: Colony, season: Season) -> List<List<Text>> {
   heading: List<Text> = ["Out °C", "Days"]
   var rows: List<List<Text>> = [heading + day_heading + water_heading]
-  for spell in spells_that_came(season).sorted_by(spell => -spell.outdoor_c) {
+  for spell in season.spells_that_came().sorted_by(spell => -spell.outdoor_c) {
     weather: List<Text> = [degrees(spell.outdoor_c), "{spell.days}"]
     rows.push(weather + day_cells(colony, spell.day) + water_cells(spell.day))
   }
@@ -102,61 +102,27 @@ fn two_places(hundredths: Int) -> Text { "{hundredths / 100}.{(hundredths % 100)
 
 fn short_kg(ledger: Ledger) -> Text { two_places(ledger.short_hundredths()) }
 
-// This goes by the keeper's figures, and not by the code's helpers, so that a slip in those can't
-// change it too.
-spec fn is_too_narrow(hive: Hive, colony: Colony) -> Bool {
-  radius_m = (F64(colony.bees) / colony.tightest_bees_per_cm3 * 3.0 / (4.0 * pi)).cbrt() / 100.0
-  ball_cm = radius_m * 200.0
-  ball_cm > hive.width_cm or ball_cm > hive.depth_cm or ball_cm > hive.height_cm
-}
-
-// The model's ball stays round, but real bees would have to flatten it, and would lose more heat.
 fn fit_note(colony: Colony, hive: Hive) -> Text {
-  claim if is_too_narrow(hive, colony) {
+  claim if hazards.is_too_narrow(hive, colony) {
     result.starts_with("Note: the tightest ball is ")
   } else {
     result.is_empty()
   }
 
-  ball_cm = colony.radius_m(colony.tightest_bees_per_cm3) * 200.0
-  room_cm = hive.least_side_cm()
-  if ball_cm > room_cm {
-    "Note: the tightest ball is {ball_cm.to_fixed(1)} cm across, "
-      + "and the hive allows {room_cm.to_fixed(1)} cm. Real bees may burn more honey.\n"
-  } else {
-    ""
-  }
+  if not hazards.squeezes_the_ball(hive, colony) { return "" }
+  "Note: the tightest ball is {colony.tightest_width_cm().to_fixed(1)} cm across, "
+    + "and the hive allows {hive.least_side_cm().to_fixed(1)} cm. Real bees may burn more honey.\n"
 }
 
-// Air at about two thirds of this rate holds just the oxygen that the bees use.
-const least_litres_a_minute_per_w = 0.02
-
-fn litres_a_minute(day: Day) -> F64 { day.airflow_m3_s * 60_000.0 }
-
-fn has_too_little_air(day: Day) -> Bool {
-  litres_a_minute(day) < least_litres_a_minute_per_w * day.cluster.heat_w
-}
-
-// Like `is_too_narrow`, this uses none of the code's helpers.
-spec fn is_ever_short_of_air(season: Season) -> Bool {
-  any spell in season.spells {
-    spell.days != 0 and spell.day.airflow_m3_s * 60_000.0 < 0.02 * spell.day.cluster.heat_w
-  }
-}
-
-// The model leaves out stale air, so it would reward a hive that's all but shut.
 fn air_note(season: Season) -> Text {
-  claim if is_ever_short_of_air(season) {
+  claim if hazards.is_ever_short_of_air(season) {
     result.starts_with("Note: {season.name} lets in too little air.")
   } else {
     result.is_empty()
   }
 
-  if spells_that_came(season).any(spell => has_too_little_air(spell.day)) {
-    "Note: {season.name} lets in too little air. Real bees may suffocate.\n"
-  } else {
-    ""
-  }
+  if not hazards.lets_in_too_little_air(season) { return "" }
+  "Note: {season.name} lets in too little air. Real bees may suffocate.\n"
 }
 
 // A record that was cut short or has a misnamed column is still valid, so this says what was read.
@@ -267,8 +233,6 @@ fn condensation_table(ranked: [Season]) -> Text {
   unicode.format_table(rows, [])
 }
 
-fn spells_that_came(season: Season) -> List<Spell> { season.spells.filter(spell => spell.days > 0) }
-
 // Adding zero turns -0.0 into 0.0.
 fn degrees(celsius: F64) -> Text { (celsius.round_to(1) + 0.0).to_fixed(1) }
 
@@ -302,14 +266,14 @@ fn day_cells(colony: Colony, day: Day) -> List<Text> {
     "{(packing / colony.tightest_bees_per_cm3 * 100.0).to_fixed(0)}%",
     degrees(day.inside_c),
     "{air.relative_percent(day.inside_c, day.humidity).to_fixed(0)}%",
-    litres_a_minute(day).to_fixed(1),
+    day.litres_a_minute().to_fixed(1),
     day.cluster.heat_w.to_fixed(1),
     grams_a_day(honey.kg_per_second(day.cluster.heat_w)).to_fixed(0),
   ]
 }
 
 fn coldest_spell(season: Season) -> Spell {
-  spells_that_came(season).min_by(spell => spell.outdoor_c) else panic("a tally has a day")
+  season.spells_that_came().min_by(spell => spell.outdoor_c) else panic("a tally has a day")
 }
 
 fn coldest_day_table(colony: Colony, ranked: [Season]) -> Text {

@@ -132,6 +132,9 @@ pub fn Season.date_of(self, spell_index: Int) -> Date? {
   first_date.plus_days(spell_index) else panic("each day of a record has a date")
 }
 
+// Leaves out the tally's rows of 0 days.
+pub fn Season.spells_that_came(self) -> List<Spell> { @spells.filter(spell => spell.days > 0) }
+
 pub fn Season.days_in(self, state: State) -> Int {
   @spells.sum(spell => if spell.day.cluster.state == state { spell.days } else { 0 })
 }
