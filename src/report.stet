@@ -59,19 +59,18 @@ fn tally_rows(colony: Colony, season: Season) -> List<List<Text>> {
 
 fn dated_rows(colony: Colony, season: Season) -> List<List<Text>> {
   heading: List<Text> = ["Date", "Out °C"]
-  var rows: List<List<Text>> = [heading + day_heading + water_heading]
+  stores_heading: List<Text> = if season.ledger is none { [] } else { ["Left kg"] }
+  var rows: List<List<Text>> = [heading + day_heading + water_heading + stores_heading]
+  days_fed = season.ledger?.runs_out() else season.spells.size
   for index, spell in season.spells {
     date = season.date_of(index) else panic("the season is a record's")
     weather: List<Text> = ["{date}", degrees(spell.outdoor_c)]
-    rows.push(weather + day_cells(colony, spell.day) + water_cells(spell.day))
-  }
-
-  if season.ledger is some(ledger) {
-    days_fed = ledger.runs_out() else ledger.left.size
-    rows[0].push("Left kg")
-    for index, left in ledger.left {
-      rows[index + 1].push(if index < days_fed { honey_kg(left) } else { "-" })
+    var row = weather + day_cells(colony, spell.day) + water_cells(spell.day)
+    if season.ledger is some(ledger) {
+      row.push(if index < days_fed { kg_text(ledger.left[index]) } else { "-" })
     }
+
+    rows.push(row)
   }
 
   rows
@@ -85,7 +84,7 @@ fn advice(best: Season) -> Text {
   if best.ledger is some(ledger) and ledger.runs_out() is some(index) {
     deadline = if best.date_of(index) is some(date) { " by {date}" } else { "" }
     return "No setup is survivable without feeding. Best if fed: {best.name}. "
-      + "It needs {short_kg(ledger)} kg more{deadline}.\n"
+      + "It needs {short_kg_text(ledger)} kg more{deadline}.\n"
   }
 
   ceiling = if is_dripping(best) {
@@ -100,7 +99,7 @@ fn advice(best: Season) -> Text {
 
 fn two_places(hundredths: Int) -> Text { "{hundredths / 100}.{(hundredths % 100).zero_pad(2)}" }
 
-fn short_kg(ledger: Ledger) -> Text { two_places(ledger.short_hundredths()) }
+fn short_kg_text(ledger: Ledger) -> Text { two_places(ledger.short_hundredths()) }
 
 fn fit_note(colony: Colony, hive: Hive) -> Text {
   claim if hazards.is_too_narrow(hive, colony) {
@@ -144,64 +143,62 @@ fn verdict(season: Season) -> Str {
   claim result.ends_with("drips") == ranking.drips(season)
   claim result.starts_with("not survivable, starves") == ranking.starves(season)
 
-  if is_starving(season) {
-    return if is_dripping(season) {
-      "not survivable, starves, drips"
-    } else {
-      "not survivable, starves"
-    }
+  match (is_survivable(season), is_starving(season), is_dripping(season)) {
+    (true, _, false) => "dry ceiling"
+    (true, _, true) => "drips"
+    (false, false, false) => "not survivable"
+    (false, false, true) => "not survivable, drips"
+    (false, true, false) => "not survivable, starves"
+    (false, true, true) => "not survivable, starves, drips"
   }
+}
 
-  match (is_survivable(season), is_dripping(season)) {
-    (true, false) => "dry ceiling"
-    (true, true) => "drips"
-    (false, false) => "not survivable"
-    (false, true) => "not survivable, drips"
+table RankingColumn | heading: Str      | alignment: unicode.Align {
+  place             | ""                | :right
+  setup             | "Setup"           | :left
+  honey             | "Honey kg"        | :right
+  total_cost        | "Total cost"      | :right
+  loose             | "Loose days"      | :right
+  tight             | "Tight days"      | :right
+  beyond            | "Beyond capacity" | :right
+  verdict           | "Verdict"         | :left
+}
+
+fn RankingColumn.cell(self, place: Int, season: Season) -> Text {
+  match self {
+    :place => "{place}"
+    :setup => season.name
+    :honey => season.honey_kg().to_fixed(2)
+    :total_cost => two_places(season.total_cost else panic("every season has the plan's price"))
+    :loose => "{season.days_in(:loose)}"
+    :tight => "{season.days_in(:tight)}"
+    :beyond => "{season.days_in(:beyond)}"
+    :verdict => verdict(season)
   }
 }
 
 fn ranking_table(ranked: [Season]) -> Text {
-  var rows: List<List<Text>> = [
-    ["", "Setup", "Honey kg", "Loose days", "Tight days", "Beyond capacity", "Verdict"],
-  ]
-
+  has_price = ranked[0].total_cost is not none
+  columns = RankingColumn.all.filter(column => has_price or column is not :total_cost)
+  var rows: List<List<Text>> = [columns.map(column => "{column.heading}")]
   for index, season in ranked {
-    rows.push([
-      "{index + 1}",
-      season.name,
-      season.honey_kg().to_fixed(2),
-      "{season.days_in(:loose)}",
-      "{season.days_in(:tight)}",
-      "{season.days_in(:beyond)}",
-      verdict(season),
-    ])
+    rows.push(columns.map(column => column.cell(index + 1, season)))
   }
 
-  var alignments: List<unicode.Align> = [:right, :left, :right, :right, :right, :right, :left]
-  if ranked[0].total_cost is not none {
-    after_honey = 3
-    alignments.insert(after_honey, :right)
-    rows[0].insert(after_honey, "Total cost")
-    for index, season in ranked {
-      total = season.total_cost else panic("every season has the plan's price")
-      rows[index + 1].insert(after_honey, two_places(total))
-    }
-  }
-
-  unicode.format_table(rows, alignments)
+  unicode.format_table(rows, columns.map(column => column.alignment))
 }
 
-fn honey_kg(energy: Energy) -> Text { honey.kg_holding(energy).to_fixed(2) }
+fn kg_text(energy: Energy) -> Text { honey.kg_holding(energy).to_fixed(2) }
 
 fn stores_row(season: Season) -> List<Text> {
   ledger = season.ledger else panic("every season has the plan's stores")
   if ledger.runs_out() is some(index) {
     when = if season.date_of(index) is some(date) { "{date}" } else { "in the season" }
-    return [season.name, "-", "-", short_kg(ledger), when]
+    return [season.name, "-", "-", short_kg_text(ledger), when]
   }
 
   left = ledger.left.last() else panic("a season has a day")
-  [season.name, honey_kg(ledger.lowest()), honey_kg(left), short_kg(ledger), "never"]
+  [season.name, kg_text(ledger.lowest()), kg_text(left), short_kg_text(ledger), "never"]
 }
 
 fn stores_table(ranked: [Season]) -> Text {
