@@ -4,6 +4,7 @@
 import cli
 import io
 import system
+import ./day_tables
 import ./plan { Plan }
 import ./record { Record }
 import ./report
@@ -54,7 +55,7 @@ fn main() -> u8 {
   ranked = keepers_plan.compare()
   var output = report.summary(keepers_plan.colony, keepers_plan.hive, ranked, keepers_record)
   if options.days {
-    output += "\n{report.every_day(keepers_plan.colony, ranked)}"
+    output += "\n{day_tables.every_day(keepers_plan.colony, ranked)}"
   }
 
   io.with_stdout(add => add(output)) catch e {

@@ -1,14 +1,13 @@
 // Writes the comparison out for the keeper. Every table keeps the order of the ranking.
 import unicode
-import ./air
 import ./cluster { Colony }
-import ./day { Day }
+import ./day_tables
+import ./figures { kg_text, two_places, water_amount }
 import ./hazards
 import ./hive { Hive }
-import ./honey { Energy }
 import ./ranking { is_dripping, is_starving, is_survivable }
 import ./record { Record }
-import ./season { Season, Spell, assumed_humidity_percent, seconds_a_day }
+import ./season { Season, assumed_humidity_percent }
 import ./stores { Ledger }
 import ./surface { Surface }
 
@@ -24,56 +23,9 @@ pub fn summary(colony: Colony, hive: Hive, ranked: [Season], record: Record?) ->
 
   var tables: List<Text> = [ranking_table(ranked)]
   if ranked[0].ledger is not none { tables.push(stores_table(ranked)) }
-  tables += [condensation_table(ranked), coldest_day_table(colony, ranked)]
+  tables += [condensation_table(ranked), day_tables.coldest_day(colony, ranked)]
   notes = fit_note(colony, hive) + ranked.map(season => air_note(season)).join("")
   "{advice(ranked[0])}{notes}{record_line(record)}\n{tables.join("\n")}"
-}
-
-// A table for each setup, with a line for each date of the record, or else for each row of the
-// tally, warmest first.
-pub fn every_day(colony: Colony, ranked: [Season]) -> Text {
-  tables = ranked.map(season => {
-    rows = if season.first_date is none {
-      tally_rows(colony, season)
-    } else {
-      dated_rows(colony, season)
-    }
-
-    alignments = List.filled(rows[0].size, unicode.Align.right)
-    "Each day with {season.name}\n{unicode.format_table(rows, alignments)}"
-  })
-
-  tables.join("\n")
-}
-
-fn tally_rows(colony: Colony, season: Season) -> List<List<Text>> {
-  heading: List<Text> = ["Out °C", "Days"]
-  var rows: List<List<Text>> = [heading + day_heading + water_heading]
-  for spell in season.spells_that_came().sorted_by(spell => -spell.outdoor_c) {
-    weather: List<Text> = [degrees(spell.outdoor_c), "{spell.days}"]
-    rows.push(weather + day_cells(colony, spell.day) + water_cells(spell.day))
-  }
-
-  rows
-}
-
-fn dated_rows(colony: Colony, season: Season) -> List<List<Text>> {
-  heading: List<Text> = ["Date", "Out °C"]
-  stores_heading: List<Text> = if season.ledger is none { [] } else { ["Left kg"] }
-  var rows: List<List<Text>> = [heading + day_heading + water_heading + stores_heading]
-  days_fed = season.ledger?.runs_out() else season.spells.size
-  for index, spell in season.spells {
-    date = season.date_of(index) else panic("the season is a record's")
-    weather: List<Text> = ["{date}", degrees(spell.outdoor_c)]
-    var row = weather + day_cells(colony, spell.day) + water_cells(spell.day)
-    if season.ledger is some(ledger) {
-      row.push(if index < days_fed { kg_text(ledger.left[index]) } else { "-" })
-    }
-
-    rows.push(row)
-  }
-
-  rows
 }
 
 fn advice(best: Season) -> Text {
@@ -96,8 +48,6 @@ fn advice(best: Season) -> Text {
   cost = if best.total_cost is some(total) { " Total cost: {two_places(total)}." } else { "" }
   "Best: {best.name}. It burns {best.honey_kg().to_fixed(2)} kg of honey{ceiling}.{cost}\n"
 }
-
-fn two_places(hundredths: Int) -> Text { "{hundredths / 100}.{(hundredths % 100).zero_pad(2)}" }
 
 fn short_kg_text(ledger: Ledger) -> Text { two_places(ledger.short_hundredths()) }
 
@@ -125,8 +75,8 @@ fn air_note(season: Season) -> Text {
 }
 
 // A record that was cut short or has a misnamed column is still valid, so this says what was read.
-fn record_line(weather: Record?) -> Text {
-  record = weather else return ""
+fn record_line(given: Record?) -> Text {
+  record = given else return ""
   assumed = if record.assumed_humidity_days == 0 {
     ""
   } else {
@@ -188,8 +138,6 @@ fn ranking_table(ranked: [Season]) -> Text {
   unicode.format_table(rows, columns.map(column => column.alignment))
 }
 
-fn kg_text(energy: Energy) -> Text { honey.kg_holding(energy).to_fixed(2) }
-
 fn stores_row(season: Season) -> List<Text> {
   ledger = season.ledger else panic("every season has the plan's stores")
   if ledger.runs_out() is some(index) {
@@ -209,12 +157,6 @@ fn stores_table(ranked: [Season]) -> Text {
     + "Brood isn't counted, so real bees need more.\n"
 }
 
-// A trace of water is enough to drip, so it's never rounded to nothing.
-fn water_amount(amount: F64, places: Int) -> Text {
-  least = 0.1.powi(places)
-  if amount < least { "<{least.to_fixed(places)}" } else { amount.to_fixed(places) }
-}
-
 fn season_water(season: Season, surface: Surface) -> Text {
   days = season.wet_days(surface)
   if days == 0 { return "dry" }
@@ -228,57 +170,4 @@ fn condensation_table(ranked: [Season]) -> Text {
   }
 
   unicode.format_table(rows, [])
-}
-
-// Adding zero turns -0.0 into 0.0.
-fn degrees(celsius: F64) -> Text { (celsius.round_to(1) + 0.0).to_fixed(1) }
-
-fn grams_a_day(kg_per_second: F64) -> F64 { kg_per_second * 1000.0 * seconds_a_day }
-
-fn day_water(day: Day, surface: Surface) -> Text {
-  water = day.water_kg_s(surface)
-  if water > 0.0 { water_amount(grams_a_day(water), 1) } else { "dry" }
-}
-
-const water_heading: List<Text> = ["Ceiling g", "Walls g", "Floor g"]
-
-fn water_cells(day: Day) -> List<Text> { Surface.all.map(surface => day_water(day, surface)) }
-
-const day_heading: List<Text> = [
-  "Cluster",
-  "Radius cm",
-  "Packed",
-  "Hive °C",
-  "Humidity",
-  "Air L/min",
-  "Heat W",
-  "Honey g",
-]
-
-fn day_cells(colony: Colony, day: Day) -> List<Text> {
-  packing = day.cluster.bees_per_cm3
-  [
-    day.cluster.state.name,
-    (colony.radius_m(packing) * 100.0).to_fixed(1),
-    "{(packing / colony.tightest_bees_per_cm3 * 100.0).to_fixed(0)}%",
-    degrees(day.inside_c),
-    "{air.relative_percent(day.inside_c, day.humidity).to_fixed(0)}%",
-    day.litres_a_minute().to_fixed(1),
-    day.cluster.heat_w.to_fixed(1),
-    grams_a_day(honey.kg_per_second(day.cluster.heat_w)).to_fixed(0),
-  ]
-}
-
-fn coldest_spell(season: Season) -> Spell {
-  season.spells_that_came().min_by(spell => spell.outdoor_c) else panic("a tally has a day")
-}
-
-fn coldest_day_table(colony: Colony, ranked: [Season]) -> Text {
-  title = "Coldest day, {degrees(coldest_spell(ranked[0]).outdoor_c)} °C"
-  var rows: List<List<Text>> = [[title] + day_heading]
-  for season in ranked {
-    rows.push([season.name] + day_cells(colony, coldest_spell(season).day))
-  }
-
-  unicode.format_table(rows, [:left] + List.filled(day_heading.size, unicode.Align.right))
 }

@@ -1,16 +1,13 @@
 import time { Date }
 import ./cluster
-import ./day { OutdoorTemperature, Percent }
+import ./day { Day, OutdoorTemperature, Percent }
 import ./hive { Setup }
 import ./money { Money }
 import ./plan { Plan, PlanWith }
-import ./samples { dry, just_fed, spell, starved, wet }
-import ./season { TallyRow }
+import ./samples { dry, just_fed, lines_of, spell, starved, wet }
+import ./season { Spell, TallyRow }
 
 const colony = Colony { bees: 15_000 }
-
-// The report's lines, with one space between columns.
-fn lines_of(report: Str) -> List<Text> { report.lines().map(line => line.words().list().join(" ")) }
 
 test "each setup gets the verdict of its own days" {
   ranked = [
@@ -63,34 +60,6 @@ test "the total cost is added to advice that names the best setup, and to no oth
 
   lost = each(starved(season), Season { ..season, spells: [spell(1, :beyond, dry, 10.0)] })
   expect advice(Season { ..lost, total_cost: 123_405 }) == advice(lost)
-}
-
-test "of the rows that tie for the coldest day, the first that came is shown" {
-  (first_c, later_c) = each((-9.0, -9.0), (0.0, -0.0), (-0.0, 0.0))
-  spells = [
-    Spell { ..spell(5, :tight, dry, 1.0), outdoor_c: 3.0 },
-    Spell { ..spell(0, :tight, dry, 2.0), outdoor_c: first_c },
-    Spell { ..spell(2, :tight, dry, 3.0), outdoor_c: first_c },
-    Spell { ..spell(1, :tight, dry, 4.0), outdoor_c: later_c },
-    Spell { ..spell(7, :tight, dry, 5.0), outdoor_c: later_c },
-    Spell { ..spell(0, :tight, dry, 6.0), outdoor_c: -40.0 },
-  ]
-
-  lines = lines_of(coldest_day_table(colony, [Season { name: "a", spells }]))
-  expect lines[0].starts_with("Coldest day, {first_c.to_int_clamped(-9, 0)}.0 °C")
-  expect lines[1] == "a tight 12.1 100% 0.0 0% 0.0 3.0 20"
-}
-
-test "a trace of water isn't shown as none" {
-  expect water_amount(1e-9, 2) == "<0.01"
-  expect water_amount(0.0099, 2) == "<0.01"
-  expect water_amount(0.0101, 2) == "0.01"
-  expect water_amount(0.014, 2) == "0.01"
-}
-
-test "a temperature just below zero has no minus sign" {
-  expect degrees(-0.04) == "0.0"
-  expect degrees(-0.06) == "-0.1"
 }
 
 fn air_note_for(name: Str) -> Text {
@@ -146,21 +115,6 @@ test "exactly 0.02 L/min for each watt isn't too little" {
   expect notes_on([Season { name: "a", spells: [exact] }]).is_empty()
 }
 
-type HiveTemperature = F64 where -60.0 <= it <= 35.0
-type WholePercent = Int where 0 <= it <= 100
-
-// Makes up air of a known relative humidity, with none of the code's helpers.
-test "the humidity shown is the vapour's share of its saturation pressure, over ice below zero" (
-  inside_c: HiveTemperature,
-  percent: WholePercent,
-) {
-  (slope, offset) = if inside_c < 0.0 { (22.46, 272.62) } else { (17.62, 243.12) }
-  vapour_pa = F64(percent) * 6.112 * (slope * inside_c / (offset + inside_c)).exp()
-  humidity = 0.622 / (101_325.0 / vapour_pa - 1.0)
-  day = Day { ..spell(1, :tight, dry, 10.0).day, inside_c, humidity }
-  expect day_cells(colony, day)[4] == "{percent}%"
-}
-
 type Days = Int where 1 <= it <= 120
 
 // The claims end at the comparison, so this reads the rules back from what's printed of it.
@@ -186,7 +140,7 @@ test "the printed report keeps the rules for any plan" (
 
   written: Plan = PlanWith { colony: bees, hive, setups, tally, honey_price_per_kg }
   ranked = written.compare()
-  report = "{summary(bees, hive, ranked, none)}{every_day(bees, ranked)}"
+  report = "{summary(bees, hive, ranked, none)}{day_tables.every_day(bees, ranked)}"
   expect not report.contains("NaN") and not report.contains("Infinity")
 
   // Whatever the limit is, bees that would run out of oxygen are never left without a note. A litre

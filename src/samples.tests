@@ -1,4 +1,4 @@
-// A colony, a hive, some setups and made-up days, for the tests of several modules.
+// A colony, a hive, some setups, made-up days and helpers, for the tests of several modules.
 import ./cluster { Cluster, Colony, State }
 import ./day { Day, Wintering }
 import ./hive { Hive, Layer, Setup }
@@ -48,3 +48,8 @@ pub fn spell(days: DayCount, state: State, ceiling_kg_s: F64, heat_w: F64) -> Sp
 pub fn starved(season: Season) -> Season { Season { ..season, ledger: Ledger { left: [-1] } } }
 
 pub fn just_fed(season: Season) -> Season { Season { ..season, ledger: Ledger { left: [0] } } }
+
+// A report's lines, with one space between columns.
+pub fn lines_of(report: Str) -> List<Text> {
+  report.lines().map(line => line.words().list().join(" "))
+}
