@@ -1,17 +1,8 @@
 import ./cluster { State }
-import ./samples { spell, starved }
-import ./season { Spell }
+import ./samples { expect_order, one_day_season, starved }
 
-// A day that leaves this much on the ceiling.
 fn priced(name: Str, ceiling_kg: F64, total_cost: Cents, state: State = :tight) -> Season {
-  Season { name, spells: [spell(1, state, ceiling_kg / 86_400.0, 10.0)], total_cost }
-}
-
-fn ranked_names(seasons: [Season]) -> Text { rank(seasons).map(season => season.name).join(", ") }
-
-fn expect_order(seasons: [Season], expected: Str) {
-  expect ranked_names(seasons) == expected
-  expect ranked_names(seasons.reversed()) == expected
+  Season { ..one_day_season(name, state, ceiling_kg, 10.0), total_cost }
 }
 
 test "a cent decides between survivors, and money does nothing for the others" {
@@ -23,17 +14,17 @@ test "a cent decides between survivors, and money does nothing for the others" {
     priced("cheap", 0.0, 900),
   ]
 
-  expect_order(seasons, "cheap, dear, starves dry, starves wet, freezes")
+  expect_order(rank, seasons, "cheap, dear, starves dry, starves wet, freezes")
 }
 
 test "no saving puts a trace on the ceiling above a dry one" {
-  expect_order([priced("trace", 1e-9, 0), priced("dry", 0.0, 100_000_000)], "dry, trace")
+  expect_order(rank, [priced("trace", 1e-9, 0), priced("dry", 0.0, 100_000_000)], "dry, trace")
 }
 
 test "money decides between dripping ceilings just when they're under 0.1 kg apart" {
-  expect_order([priced("50 g", 0.05, 9), priced("149 g", 0.149, 1)], "149 g, 50 g")
-  expect_order([priced("50 g", 0.05, 9), priced("151 g", 0.151, 1)], "50 g, 151 g")
-  expect_order([priced("50 g", 0.05, 9), priced("149 g", 0.149, 9)], "50 g, 149 g")
+  expect_order(rank, [priced("50 g", 0.05, 9), priced("149 g", 0.149, 1)], "149 g, 50 g")
+  expect_order(rank, [priced("50 g", 0.05, 9), priced("151 g", 0.151, 1)], "50 g, 151 g")
+  expect_order(rank, [priced("50 g", 0.05, 9), priced("149 g", 0.149, 9)], "50 g, 149 g")
 }
 
 test "a cheap setup waits only until those that are much drier have their places" {
@@ -44,7 +35,7 @@ test "a cheap setup waits only until those that are much drier have their places
     priced("170 g", 0.17, 1),
   ]
 
-  expect_order(seasons, "110 g, 50 g, 170 g, 120 g")
+  expect_order(rank, seasons, "110 g, 50 g, 170 g, 120 g")
 }
 
 // Small ranges make ties and near misses common. Water is in units of 30 g.
@@ -56,8 +47,8 @@ fn seasons_of(field: Field) -> List<Season> {
   List.filled_by(field.size, index => {
     drawn = field[index]
     heat_w = if drawn.is_hungry { 20.0 } else { 10.0 }
-    spells: List<Spell> = [spell(1, drawn.state, F64(drawn.water) * 0.03 / 86_400.0, heat_w)]
-    season = Season { name: "{index}", spells, total_cost: drawn.cost }
+    unpriced = one_day_season("{index}", drawn.state, F64(drawn.water) * 0.03, heat_w)
+    season = Season { ..unpriced, total_cost: drawn.cost }
     if drawn.starves and drawn.is_hungry { starved(season) } else { season }
   })
 }
@@ -67,7 +58,8 @@ fn breaks_a_drip_rule(above: Season, below: Season) -> Bool {
     and (not is_dripping(below) or above.water_kg(:ceiling) >= below.water_kg(:ceiling) + 0.1)
 }
 
-// Starts from the ticket's own order, and passes over a setup only while it would break a rule.
+// Takes the survivors cheapest first, with ties in the order that they'd have without a price, and
+// passes over one only while it would break a rule about drips. The others come last.
 test "the order matches a plain model" (field: Field) {
   unpriced = ranking.rank(seasons_of(field))
   var waiting = unpriced.filter(is_survivable).sorted_by(season => season.total_cost else 0)

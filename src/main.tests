@@ -7,7 +7,7 @@ import ./day { OutdoorTemperature, Percent, Weather }
 import ./hive { Hive, Setup }
 import ./money { Money }
 import ./plan { Plan, PlanWith }
-import ./samples
+import ./samples { lines_of }
 import ./season { TallyRow }
 import ./stores { Feed, Stores }
 
@@ -29,11 +29,17 @@ fn golden_file(name: Str) -> Text {
   contents.utf8_lossy()
 }
 
-// Runs the plan NAME.json in test/golden/, and compares all that's printed with NAME.txt.
-fn expect_saved_report(name: Str, command_line: Str = "-") {
+// Runs a plan, and compares all that's printed with NAME.txt in test/golden/. The plan is NAME.json
+// there, unless `source` gives another.
+fn expect_saved_report(name: Str, source: Str? = none, weather: Str? = none, options: Str = "") {
+  written: Text = if source is some(given) { given } else { golden_file("{name}.json") }
   with_tool(() => {
-    expect run_command(command_line, input: golden_file("{name}.json"))
-      == CommandResult { stdout: golden_file("{name}.txt") }
+    run = match weather {
+      none => run_command("- {options}", input: written)
+      some(csv) => run_with_record(written, csv, options)
+    }
+
+    expect run == CommandResult { stdout: golden_file("{name}.txt") }
   })
 }
 
@@ -51,7 +57,7 @@ test "the example gives its report" with scenarios {
 // row that never came and a tie for the coldest day. Its figures were checked against a separate
 // calculation, by plain bisection.
 test "every figure that the keeper gives reaches the report" with scenarios {
-  expect_saved_report("own_figures", "- --days")
+  expect_saved_report("own_figures", options: "--days")
 }
 
 test "nothing is recommended to a colony that no setup can save" with scenarios {
@@ -79,7 +85,7 @@ test "honey decides only between ceilings in the same step of 0.1 kg" with scena
 }
 
 test "freezing fog doesn't make a foam lid over a mesh floor drip" with scenarios {
-  expect_saved_report("freezing_fog", "- --days")
+  expect_saved_report("freezing_fog", options: "--days")
 }
 
 test "setups that die in deep cold go by ceiling water, and the air adds no frost" with scenarios {
@@ -200,7 +206,7 @@ test "--days adds each setup's days, warmest first, without those that never cam
     expect output.count("Each day with") == 6
 
     (_, some(bare)) = output.cut_text("Each day with bare\n") else panic("bare has a table")
-    lines = bare.lines().map(line => line.words().list().join(" "))
+    lines = lines_of(bare)
     expect lines[1] == "10.0 2 loose 17.2 35% 13.1 89% 1.6 6.6 45 dry 19.3 4.6"
     expect lines[2] == "-10.0 3 tight 12.1 100% -3.3 79% 1.6 14.2 96 7.5 49.0 5.5"
     expect lines[3..5] == ["", "Each day with foam walls"]
@@ -230,15 +236,8 @@ fn run_with_record(source: Str, weather: Str, options: Str = "") -> CommandResul
   run_command("- --weather winter.csv {options}", input: source)
 }
 
-fn expect_saved_report_with_record(name: Str, weather: Str, options: Str = "") {
-  with_tool(() => {
-    expect run_with_record(golden_file("{name}.json"), weather, options)
-      == CommandResult { stdout: golden_file("{name}.txt") }
-  })
-}
-
 test "a spreadsheet's record stands in for the tally, and --days goes by date" with scenarios {
-  expect_saved_report_with_record("leap_day", golden_file("leap_day.csv"), "--days")
+  expect_saved_report("leap_day", weather: golden_file("leap_day.csv"), options: "--days")
 }
 
 test "a mistake in the record is reported with its file and line" with scenarios {
@@ -301,19 +300,20 @@ test "a mistake in the plan is refused in the same words with a record" with sce
   })
 }
 
-type Days = List<(OutdoorTemperature, Percent)> where 1 <= it.size <= 12
+// The temperature and the humidity of each day of a short winter.
+type DailyWeather = List<(OutdoorTemperature, Percent)> where 1 <= it.size <= 12
 
 fn date_of_day(index: Int) -> Date {
   Date { year: 2027, month: 12, day: 27 }.plus_days(index) else panic("a season is short")
 }
 
-fn record_of(days: Days) -> Text {
+fn record_of(days: DailyWeather) -> Text {
   var text = "date,outdoor_c,humidity_percent\n"
   for index, (outdoor_c, percent) in days { text += "{date_of_day(index)},{outdoor_c},{percent}\n" }
   text
 }
 
-fn sample_plan(days: Days) -> Plan {
+fn sample_plan(days: DailyWeather) -> Plan {
   tally = days.map(((outdoor_c, humidity_percent)) => {
     TallyRow { outdoor_c, days: 1, humidity_percent }
   })
@@ -323,8 +323,8 @@ fn sample_plan(days: Days) -> Plan {
 }
 
 test "a record gives its dates, and the report of a tally with a row for each of its days" (
-  days: Days,
-  other_days: Days,
+  days: DailyWeather,
+  other_days: DailyWeather,
 ) with scenarios {
   with_tool(() => {
     from_tally = run_command("-", input: json.encode(sample_plan(days)))
@@ -341,10 +341,7 @@ test "a record that was cut short shows where it ends" with scenarios {
   source = with_stores(golden_file("bare_or_lid.json"), `{"honey_kg": 0.35}`)
   weather = "date,outdoor_c,humidity_percent\n2026-12-30,-19,80\n2026-12-31,-15,75\n"
     + "2027-01-01,-11,70\n2027-01-02,-1,80"
-  with_tool(() => {
-    expect run_with_record(source, weather)
-      == CommandResult { stdout: golden_file("cut_short.txt") }
-  })
+  expect_saved_report("cut_short", source, weather)
 }
 
 test "a day that ditto marks swallow isn't among the record's dates" with scenarios {
@@ -355,32 +352,28 @@ test "a day that ditto marks swallow isn't among the record's dates" with scenar
   })
 }
 
-fn expect_bare_or_lid_report(name: Str, weather: Str) {
-  with_tool(() => {
-    expect run_with_record(golden_file("bare_or_lid.json"), weather)
-      == CommandResult { stdout: golden_file("{name}.txt") }
-  })
-}
-
 test "a misnamed humidity column isn't guessed at, but shows as assumed" with scenarios {
-  expect_bare_or_lid_report(
+  expect_saved_report(
     "misnamed_humidity",
-    "date,outdoor_c,Humidity_percent\n2027-01-01,2,100\n",
+    source: golden_file("bare_or_lid.json"),
+    weather: "date,outdoor_c,Humidity_percent\n2027-01-01,2,100\n",
   )
 }
 
 test "a record with odd spaces gives the report for its own humidity" with scenarios {
-  expect_bare_or_lid_report(
+  expect_saved_report(
     "odd_spaces",
-    "\u{a0}date,outdoor_c,humidity_percent\u{a0}\n2027-01-01,2\u{a0},100\n"
+    source: golden_file("bare_or_lid.json"),
+    weather: "\u{a0}date,outdoor_c,humidity_percent\u{a0}\n2027-01-01,2\u{a0},100\n"
       + "2027-01-02\u{2009},4,\u{a0}\n2027-01-03,3,\u{202f}95\n",
   )
 }
 
 test "a record with spaces beside its quotes gives its report" with scenarios {
-  expect_bare_or_lid_report(
+  expect_saved_report(
     "spaced_quotes",
-    "\"date\" , outdoor_c, \"note, if any\", \"humidity_percent\"\r\n"
+    source: golden_file("bare_or_lid.json"),
+    weather: "\"date\" , outdoor_c, \"note, if any\", \"humidity_percent\"\r\n"
       + "2027-01-01, -3.5, \"snow, wind\", 70\r\n"
       + "2027-01-02, \"-12\" , \"6\"\" of snow, \"\"dry\"\", \r\nand more\"\t, \"\" \r\n"
       + " \"2027-01-03\",\u{a0}\"-7\",,\" 85 \" \r\n",
@@ -498,15 +491,15 @@ test "stores are refused unless each amount is 0 to 500 and each date is real" w
 }
 
 test "a dripping setup that lasts the winter is above a dry one that starves" with scenarios {
-  expect_saved_report_with_record("fed_in_february", golden_file("whole_winter.csv"))
+  expect_saved_report("fed_in_february", weather: golden_file("whole_winter.csv"))
 }
 
 test "--days shows what's left until the bees starve, and a later feed is too late" with scenarios {
-  expect_saved_report_with_record("fed_too_late", new_year_week, "--days")
+  expect_saved_report("fed_too_late", weather: new_year_week, options: "--days")
 }
 
 test "if every setup starves, the keeper is told how much to feed and by when" with scenarios {
-  expect_saved_report_with_record("best_if_fed", golden_file("whole_winter.csv"))
+  expect_saved_report("best_if_fed", weather: golden_file("whole_winter.csv"))
 }
 
 test "with a tally, the stores are set against the whole season's honey" with scenarios {
@@ -523,7 +516,7 @@ test "stores add no column to a tally's days" with scenarios {
 }
 
 // The cells after the name in the Stores table, for the setup "bare".
-fn stores_cells(days: Days, stores: Stores) -> List<Text> {
+fn stores_cells(days: DailyWeather, stores: Stores) -> List<Text> {
   run = run_with_record(
     json.encode(PlanWith { ..sample_plan(days), stores, first_date: date_of_day(0) }),
     record_of(days),
@@ -537,7 +530,7 @@ fn stores_cells(days: Days, stores: Stores) -> List<Text> {
 type Grams = Int where 0 <= it <= 400
 type Feeds = List<(u8, Grams)> where it.size <= 4
 
-fn stores_of(days: Days, start: Grams, feeds: Feeds) -> Stores {
+fn stores_of(days: DailyWeather, start: Grams, feeds: Feeds) -> Stores {
   Stores {
     honey_kg: F64(start) / 1000.0,
     feeds: feeds.map(((day, grams)) => {
@@ -547,8 +540,11 @@ fn stores_of(days: Days, start: Grams, feeds: Feeds) -> Stores {
 }
 
 // Walks through the days in plain kilograms, with none of the ledger's code.
-test "the stores that are printed match a day-by-day count" (days: Days, start: Grams, feeds: Feeds)
-    with scenarios {
+test "the stores that are printed match a day-by-day count" (
+  days: DailyWeather,
+  start: Grams,
+  feeds: Feeds,
+) with scenarios {
   stores = stores_of(days, start, feeds)
   var left: F64 = stores.honey_kg, lowest = F64.infinity(), runs_out = "never"
   for index, (outdoor_c, humidity_percent) in days {
@@ -572,7 +568,7 @@ test "the stores that are printed match a day-by-day count" (days: Days, start: 
 }
 
 test "feeding what's printed as short, by the date that's printed, is just enough" (
-  days: Days,
+  days: DailyWeather,
   start: Grams,
   feeds: Feeds,
 ) with scenarios {
@@ -623,7 +619,7 @@ test "a cost or a price that's out of range is reported by its line" with scenar
 }
 
 test "a price adds the total to the advice and the ranking, and to no other table" with scenarios {
-  expect_saved_report("dear_honey", "- --days")
+  expect_saved_report("dear_honey", options: "--days")
 }
 
 test "setups that starve show their totals, but don't go by them" with scenarios {
@@ -639,13 +635,13 @@ test "totals that print the same go by honey and then the plan, at a price of 0"
 }
 
 test "the cheapest setup is last if it starves, and every table follows" with scenarios {
-  expect_saved_report_with_record("cheapest_starves", new_year_week)
+  expect_saved_report("cheapest_starves", weather: new_year_week)
 }
 
 test "setups that cost nothing but drip stay below dry ones, and below drier ones" with scenarios {
   with_tool(() => {
-    lines = run_command("-", input: with_price(with_cost("500"), "8")).stdout.lines()
-    expect lines[3..9].map(line => line.words().list().join(" ")) == [
+    lines = lines_of(run_command("-", input: with_price(with_cost("500"), "8")).stdout)
+    expect lines[3..9] == [
       "1 foam box 8.05 564.38 75 76 0 dry ceiling",
       "2 foam box, top vent 9.00 571.99 75 76 0 dry ceiling",
       "3 foam lid 9.99 579.91 75 76 0 dry ceiling",
@@ -670,7 +666,7 @@ fn figures_in(report: Str) -> List<Text> {
 }
 
 test "prices and costs change no other figure or verdict" (
-  days: Days,
+  days: DailyWeather,
   start: Grams,
   feeds: Feeds,
   money: [Money; 3],
@@ -701,7 +697,7 @@ test "each setup that lets in too little air is noted, and keeps its rank" with 
 
 test "a note on air comes after the one on the ball, and before the record's line" with scenarios {
   weather = "date,outdoor_c\n2026-12-29,-8\n2026-12-30,-14.5\n2026-12-31,-19\n"
-  expect_saved_report_with_record("shut_and_narrow", weather, "--days")
+  expect_saved_report("shut_and_narrow", weather: weather, options: "--days")
 }
 
 test "a cheap setup is held below a dear one whose ceiling is much drier" with scenarios {
@@ -716,7 +712,7 @@ test "one report can have all six verdicts" with scenarios { expect_saved_report
 
 test "a fanned day is shown by its date, beside the stores and the price" with scenarios {
   weather = "date,outdoor_c\n2027-03-30,-9\n2027-03-31,2\n2027-04-01,14\n2027-04-02,30\n"
-  expect_saved_report_with_record("fanned_day", weather, "--days")
+  expect_saved_report("fanned_day", weather: weather, options: "--days")
 }
 
 // A plan of one line, with a bare hive and no tally. `more` goes after its last field.

@@ -1,7 +1,5 @@
 import ./cluster { State }
-import ./samples { dry, just_fed, spell, starved, wet }
-
-fn ranked_names(seasons: [Season]) -> Text { rank(seasons).map(season => season.name).join(", ") }
+import ./samples { dry, expect_order, just_fed, names_of, one_day_season, spell, starved, wet }
 
 test "survival comes first, then a dry ceiling, and then honey" {
   seasons = [
@@ -14,8 +12,7 @@ test "survival comes first, then a dry ceiling, and then honey" {
   ]
 
   expected = "thrifty, hungry, drips once, dies dry, dies wet, dies often"
-  expect ranked_names(seasons) == expected
-  expect ranked_names(seasons.reversed()) == expected
+  expect_order(rank, seasons, expected)
 }
 
 test "setups that tie to the gram keep the keeper's order" {
@@ -24,29 +21,23 @@ test "setups that tie to the gram keep the keeper's order" {
     Season { name: "a", spells: [spell(9, :loose, dry, 5.0)] },
   ]
 
-  expect ranked_names(seasons) == "z, a"
-}
-
-// A day that leaves this much on the ceiling.
-fn dripping(name: Str, state: State, ceiling_kg: F64, heat_w: F64) -> Season {
-  Season { name, spells: [spell(1, state, ceiling_kg / 86_400.0, heat_w)] }
+  expect names_of(rank(seasons)) == "z, a"
 }
 
 test "ceiling water counts in whole steps of 0.1 kg, whether or not the bees survive" {
   state = each(State.tight, State.beyond)
   seasons = [
-    dripping("soaked", state, 3.17, 5.0),
-    dripping("140 g", state, 0.14, 10.0),
-    dripping("101 g", state, 0.101, 11.0),
-    dripping("99 g", state, 0.099, 20.0),
-    dripping("40 g", state, 0.04, 21.0),
-    dripping("3 g", state, 0.003, 22.0),
-    dripping("dry", state, 0.0, 30.0),
+    one_day_season("soaked", state, 3.17, 5.0),
+    one_day_season("140 g", state, 0.14, 10.0),
+    one_day_season("101 g", state, 0.101, 11.0),
+    one_day_season("99 g", state, 0.099, 20.0),
+    one_day_season("40 g", state, 0.04, 21.0),
+    one_day_season("3 g", state, 0.003, 22.0),
+    one_day_season("dry", state, 0.0, 30.0),
   ]
 
   expected = "dry, 99 g, 40 g, 3 g, 140 g, 101 g, soaked"
-  expect ranked_names(seasons) == expected
-  expect ranked_names(seasons.reversed()) == expected
+  expect_order(rank, seasons, expected)
 }
 
 // Rounding could only matter at the edge of a step, so this tries the floats around each one.
@@ -55,10 +46,10 @@ test "a ceiling with just 0.1 kg more is below the other, though it saves honey"
   for step in 1..=200 {
     for less in around(F64(step) / 10.0) {
       for more in around(F64(step + 1) / 10.0) {
-        wetter = dripping("wetter", :tight, more, 5.0)
-        drier = dripping("drier", :tight, less, 30.0)
+        wetter = one_day_season("wetter", :tight, more, 5.0)
+        drier = one_day_season("drier", :tight, less, 30.0)
         if wetter.water_kg(:ceiling) - drier.water_kg(:ceiling) < 0.1 { continue }
-        expect ranked_names([wetter, drier]) == "drier, wetter"
+        expect names_of(rank([wetter, drier])) == "drier, wetter"
         pairs += 1
       }
     }
@@ -73,15 +64,14 @@ fn around(kg: F64) -> List<F64> {
 
 test "not starving comes after days beyond capacity, and before the ceiling and honey" {
   seasons = [
-    starved(dripping("freezes and starves", :beyond, 0.0, 1.0)),
-    just_fed(dripping("freezes", :beyond, 3.0, 2.0)),
-    starved(dripping("starves soaked", :tight, 3.0, 3.0)),
-    starved(dripping("starves damp", :tight, 0.01, 4.0)),
-    starved(dripping("starves dry", :tight, 0.0, 5.0)),
-    just_fed(dripping("soaked", :tight, 9.0, 30.0)),
+    starved(one_day_season("freezes and starves", :beyond, 0.0, 1.0)),
+    just_fed(one_day_season("freezes", :beyond, 3.0, 2.0)),
+    starved(one_day_season("starves soaked", :tight, 3.0, 3.0)),
+    starved(one_day_season("starves damp", :tight, 0.01, 4.0)),
+    starved(one_day_season("starves dry", :tight, 0.0, 5.0)),
+    just_fed(one_day_season("soaked", :tight, 9.0, 30.0)),
   ]
 
   expected = "soaked, starves dry, starves damp, starves soaked, freezes, freezes and starves"
-  expect ranked_names(seasons) == expected
-  expect ranked_names(seasons.reversed()) == expected
+  expect_order(rank, seasons, expected)
 }

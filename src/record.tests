@@ -46,12 +46,12 @@ fn some_spaces() -> Text {
   List.filled_by(Sim.below(3), _ => "{sim.one_of(spaces.char_list())}").join("")
 }
 
-type Days = List<(OutdoorTemperature, Percent?)> where 1 <= it.size <= 6
+type WrittenRows = List<(OutdoorTemperature, Percent?)> where 1 <= it.size <= 6
 
 const leap_eve = Date { year: 2028, month: 2, day: 28 }
 
 // Writes the days as a record, with its columns in any order and `write` applied to each cell.
-fn record_of(days: Days, write: fn(Str) -> Text) -> Text {
+fn record_of(days: WrittenRows, write: fn(Str) -> Text) -> Text {
   var rows: List<List<Text>> = [["date", "outdoor_c", "humidity_percent", "note"]]
   for index, (outdoor_c, humidity) in days {
     date = leap_eve.plus_days(index) else panic("a season is short")
@@ -64,7 +64,7 @@ fn record_of(days: Days, write: fn(Str) -> Text) -> Text {
   sim.one_of(["", "\u{feff}"]) + lines.map(line => line.join(",")).join(sim.one_of(["\n", "\r\n"]))
 }
 
-fn expect_read_as(source: Str, days: Days) {
+fn expect_read_as(source: Str, days: WrittenRows) {
   record = read(source)
   expect record.first_date == leap_eve
   expect record.tally == days.map(((outdoor_c, humidity)) => one_day(outdoor_c, humidity else 80.0))
@@ -80,7 +80,7 @@ fn typed_any_way(cell: Str) -> Text {
   spaced("\"{spaced(cell).replace(`"`, `""`)}\"")
 }
 
-test "a record is read as written, whatever spaces are around its cells" (days: Days) {
+test "a record is read as written, whatever spaces are around its cells" (days: WrittenRows) {
   expect_read_as(record_of(days, cell => typed_any_way(cell)), days)
 }
 

@@ -115,14 +115,14 @@ test "exactly 0.02 L/min for each watt isn't too little" {
   expect notes_on([Season { name: "a", spells: [exact] }]).is_empty()
 }
 
-type Days = Int where 1 <= it <= 120
+type DaysInRow = Int where 1 <= it <= 120
 
 // The claims end at the comparison, so this reads the rules back from what's printed of it.
 test "the printed report keeps the rules for any plan" (
   bees: Colony,
   hive: Hive,
   wraps: [Setup; 3],
-  weather: [(OutdoorTemperature, Percent, Days); 3],
+  weather: [(OutdoorTemperature, Percent, DaysInRow); 3],
   honey_price_per_kg: Money?,
 ) {
   if bees.confined_to(hive.volume_cm3()) is none { return }  // Such a plan is refused.

@@ -44,10 +44,23 @@ pub fn spell(days: DayCount, state: State, ceiling_kg_s: F64, heat_w: F64) -> Sp
   Spell { outdoor_c: 0.0, days, day }
 }
 
+// A season of one day, which leaves this much on the ceiling.
+pub fn one_day_season(name: Str, state: State, ceiling_kg: F64, heat_w: F64) -> Season {
+  Season { name, spells: [spell(1, state, ceiling_kg / 86_400.0, heat_w)] }
+}
+
 // The same season, ending with the least shortfall that there can be, or with exactly nothing.
 pub fn starved(season: Season) -> Season { Season { ..season, ledger: Ledger { left: [-1] } } }
 
 pub fn just_fed(season: Season) -> Season { Season { ..season, ledger: Ledger { left: [0] } } }
+
+pub fn names_of(seasons: [Season]) -> Text { seasons.map(season => season.name).join(", ") }
+
+// The order has to be the same whichever way round the seasons are given.
+pub fn expect_order(rank: fn([Season]) -> List<Season>, seasons: [Season], expected: Str) {
+  expect names_of(rank(seasons)) == expected
+  expect names_of(rank(seasons.reversed())) == expected
+}
 
 // A report's lines, with one space between columns.
 pub fn lines_of(report: Str) -> List<Text> {
