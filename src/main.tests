@@ -3,48 +3,24 @@ import json
 import time { Date }
 import server/scenarios { CommandResult, run_command, start_command, write_file }
 import ./cluster { Colony }
-import ./day { OutdoorTemperature, Percent, Weather }
+import ./day { Weather }
 import ./hive { Hive, Setup }
 import ./money { Money }
-import ./plan { Plan, PlanWith }
+import ./plan { PlanWith }
 import ./samples { lines_of }
 import ./season { TallyRow }
 import ./stores { Feed, Stores }
+import ./end_to_end/helpers {
+  DailyWeather, Feeds, Grams, backyard, date_of_day, expect_saved_report, golden_file,
+  new_year_week, one_feed_on, record_of, refusal, run_changed, run_with_record, sample_plan,
+  stores_of, with_cost, with_price, with_stores,
+}
 
-const backyard: [u8] = embed "../examples/backyard.json"
 const backyard_report: [u8] = embed "../examples/backyard.txt"
-const golden = embed "../test/golden/"
 
-fn with_tool(scene: fn()) {
+// Runs the scene on a simulated machine, which has the real main and the example as plan.json.
+pub fn with_tool(scene: fn()) {
   scenarios.run(main, autostart: false, files: [("plan.json", backyard.utf8_lossy())], scene)
-}
-
-// Runs the example plan from standard input, with a part of it replaced.
-fn run_changed(part: Str, replacement: Str) -> CommandResult {
-  run_command("-", input: backyard.utf8_lossy().replace(part, replacement))
-}
-
-fn golden_file(name: Str) -> Text {
-  (_, contents) = golden.first_where(file => file.0 == name) else panic("the file is saved")
-  contents.utf8_lossy()
-}
-
-// Runs a plan, and compares all that's printed with NAME.txt in test/golden/. The plan is NAME.json
-// there, unless `source` gives another.
-fn expect_saved_report(name: Str, source: Str? = none, weather: Str? = none, options: Str = "") {
-  written: Text = if source is some(given) { given } else { golden_file("{name}.json") }
-  with_tool(() => {
-    run = match weather {
-      none => run_command("- {options}", input: written)
-      some(csv) => run_with_record(written, csv, options)
-    }
-
-    expect run == CommandResult { stdout: golden_file("{name}.txt") }
-  })
-}
-
-fn refusal(message: Str) -> CommandResult {
-  CommandResult { exit_code: 1, stderr: "huddle: {message}\n" }
 }
 
 test "the example gives its report" with scenarios {
@@ -151,30 +127,6 @@ test "a hair's breadth on any side decides the note" with scenarios {
   expect_note_just_if_too_wide(colony, hive, TallyRow { outdoor_c: each(-60.0, 30.0), days: 1 })
 }
 
-test "a mistake in the plan is reported with its line, and nothing is compared" with scenarios {
-  with_tool(() => {
-    expect run_changed("15000", "1") == refusal("line 2: colony.bees must be 100 to 200000")
-    expect run_changed(`"walls": [`, `"wals": [`)
-      == refusal("line 11: wals isn't allowed here. Did you mean walls? (at setups[3].wals)")
-    expect run_changed(`"days": 5 }`, `"days": 5`)
-      == refusal("the plan must be JSON, but has a syntax error at line 29, column 5")
-  })
-}
-
-test "a field with an empty name is reported by its line" with scenarios {
-  with_tool(() => {
-    expect run_command("-", input: "\{\n\"\":1}")
-      == refusal("line 2: the name at column 1 isn't allowed here")
-  })
-}
-
-test "a name that would print like another setup's is refused" with scenarios {
-  with_tool(() => {
-    expect run_changed(`"foam box"`, `"bare "`)
-      == refusal("line 7: setups can't have two names that look the same")
-  })
-}
-
 test "a missing file or operand exits with 2" with scenarios {
   with_tool(() => {
     expect run_command("x")
@@ -230,12 +182,6 @@ test "a hive that's swept by outdoor air shows the outdoor humidity" with scenar
   })
 }
 
-// Runs a plan from standard input, with a weather record. It has to be called in `with_tool`.
-fn run_with_record(source: Str, weather: Str, options: Str = "") -> CommandResult {
-  write_file("winter.csv", weather)
-  run_command("- --weather winter.csv {options}", input: source)
-}
-
 test "a spreadsheet's record stands in for the tally, and --days goes by date" with scenarios {
   expect_saved_report("leap_day", weather: golden_file("leap_day.csv"), options: "--days")
 }
@@ -275,51 +221,6 @@ test "a second --weather is a wrong command line, however it's written" with sce
 
 test "a second --days drops nothing, and is allowed" with scenarios {
   with_tool(() => expect run_command("plan.json --days --days") == run_command("plan.json --days"))
-}
-
-test "a plan needs a tally unless there's a record" with scenarios {
-  with_tool(() => {
-    expect run_command("-", input: golden_file("leap_day.json"))
-      == refusal("line 1: tally is needed")
-  })
-}
-
-test "a mistake in the plan is refused in the same words with a record" with scenarios {
-  (part, replacement) = each(
-    ("15000", "1"),
-    ("15000", "200000"),
-    (`"days": 5`, `"days": 366`),
-    (`"tally"`, `"first_date": "2027-01-01", "tally"`),
-  )
-
-  with_tool(() => {
-    source = backyard.utf8_lossy().replace(part, replacement)
-    refused = run_command("-", input: source)
-    expect refused.exit_code == 1
-    expect run_with_record(source, golden_file("leap_day.csv")) == refused
-  })
-}
-
-// The temperature and the humidity of each day of a short winter.
-type DailyWeather = List<(OutdoorTemperature, Percent)> where 1 <= it.size <= 12
-
-fn date_of_day(index: Int) -> Date {
-  Date { year: 2027, month: 12, day: 27 }.plus_days(index) else panic("a season is short")
-}
-
-fn record_of(days: DailyWeather) -> Text {
-  var text = "date,outdoor_c,humidity_percent\n"
-  for index, (outdoor_c, percent) in days { text += "{date_of_day(index)},{outdoor_c},{percent}\n" }
-  text
-}
-
-fn sample_plan(days: DailyWeather) -> Plan {
-  tally = days.map(((outdoor_c, humidity_percent)) => {
-    TallyRow { outdoor_c, days: 1, humidity_percent }
-  })
-
-  setups: List<Setup> = [samples.bare, samples.foam_lid]
-  PlanWith { colony: Colony { bees: 15_000 }, hive: samples.two_deeps, setups, tally }
 }
 
 test "a record gives its dates, and the report of a tally with a row for each of its days" (
@@ -429,17 +330,6 @@ test "any record's report gives the dates that were counted, and the days of ass
   })
 }
 
-const new_year_week = "date,outdoor_c\n2026-12-29,-8\n2026-12-30,-14.5\n2026-12-31,-19\n"
-  + "2027-01-01,-15\n2027-01-02,-11\n2027-01-03,-2\n2027-01-04,3\n"
-
-fn with_stores(source: Str, stores: Str) -> Text {
-  source.replace(`"setups"`, "\"stores\": {stores}, \"setups\"")
-}
-
-fn one_feed_on(date: Str) -> Text {
-  `{"honey_kg": 9, "feeds": [{"date": "DATE", "honey_kg": 2}]}`.replace("DATE", date)
-}
-
 test "a feed has to be on one of the record's dates" with scenarios {
   source = golden_file("leap_day.json")
   with_tool(() => {
@@ -526,19 +416,6 @@ fn stores_cells(days: DailyWeather, stores: Stores) -> List<Text> {
   row.words().map(cell => "{cell}")[1..]
 }
 
-// A day burns 45 to 225 g, so these are about as likely to be too little as enough.
-type Grams = Int where 0 <= it <= 400
-type Feeds = List<(u8, Grams)> where it.size <= 4
-
-fn stores_of(days: DailyWeather, start: Grams, feeds: Feeds) -> Stores {
-  Stores {
-    honey_kg: F64(start) / 1000.0,
-    feeds: feeds.map(((day, grams)) => {
-      Feed { date: date_of_day(Int(day) % days.size), honey_kg: F64(grams) / 1000.0 }
-    }),
-  }
-}
-
 // Walks through the days in plain kilograms, with none of the ledger's code.
 test "the stores that are printed match a day-by-day count" (
   days: DailyWeather,
@@ -588,15 +465,6 @@ test "feeding what's printed as short, by the date that's printed, is just enoug
       }
     }
   })
-}
-
-// The example plan, with a cost for each setup that has a small entrance.
-fn with_cost(cost: Str) -> Text {
-  backyard.utf8_lossy().replace(`"entrance_cm2": 10,`, "\"entrance_cm2\": 10, \"cost\": {cost},")
-}
-
-fn with_price(source: Str, price: Str) -> Text {
-  source.replace(`"tally"`, "\"honey_price_per_kg\": {price}, \"tally\"")
 }
 
 test "a cost needs a price, even a cost of 0, with a tally or a record" with scenarios {
@@ -713,51 +581,4 @@ test "one report can have all six verdicts" with scenarios { expect_saved_report
 test "a fanned day is shown by its date, beside the stores and the price" with scenarios {
   weather = "date,outdoor_c\n2027-03-30,-9\n2027-03-31,2\n2027-04-01,14\n2027-04-02,30\n"
   expect_saved_report("fanned_day", weather: weather, options: "--days")
-}
-
-// A plan of one line, with a bare hive and no tally. `more` goes after its last field.
-fn bare_plan(bees: Int, more: Str = "") -> Text {
-  "\{\"colony\": \{\"bees\": {bees}}, \"hive\": {json.encode(samples.two_deeps)}, "
-    + "\"setups\": [{json.encode(samples.bare)}]{more}}"
-}
-
-test "a tally that's beside a record has to be one season long" with scenarios {
-  tally = `, "tally": [{"outdoor_c": 0, "days": 200}, {"outdoor_c": -5, "days": 167}]`
-  with_tool(() => {
-    expect run_with_record(bare_plan(15_000, tally), new_year_week)
-      == refusal("line 1: tally must add up to between 1 and 366 days")
-  })
-}
-
-test "the bees have to fit in the hive with a record too" with scenarios {
-  with_tool(() => {
-    expect run_with_record(bare_plan(165_169), new_year_week)
-      == refusal("the plan has more bees than fit in the hive at tightest_bees_per_cm3")
-  })
-}
-
-test "if the record and the plan both have a mistake, the record's is reported" with scenarios {
-  with_tool(() => {
-    expect run_with_record(bare_plan(1), new_year_week.replace("2026-12-31,-19\n", ""))
-      == refusal("winter.csv: line 4: date must be the day after 2026-12-30")
-  })
-}
-
-test "a tally that's missing or null is a mistake just when there's no record" with scenarios {
-  (tally, message) = each(("", "tally is needed"), (`, "tally": null`, "tally is null"))
-  with_tool(() => {
-    expect run_command("-", input: bare_plan(each(15_000, 165_169), tally))
-      == refusal("line 1: {message}")
-    expect run_with_record(bare_plan(15_000, tally), new_year_week).exit_code == 0
-  })
-}
-
-test "a feed without a record is reported before a cost without a price" with scenarios {
-  source = with_stores(with_cost("6"), one_feed_on("2027-02-01"))
-  with_tool(() => {
-    expect run_command("-", input: source)
-      == refusal("the plan has feeds, which need a weather record")
-    expect run_with_record(source, new_year_week)
-      == refusal("the plan has a cost, which needs a honey_price_per_kg")
-  })
 }
