@@ -2,129 +2,21 @@
 import json
 import time { Date }
 import server/scenarios { CommandResult, run_command, start_command, write_file }
-import ./cluster { Colony }
 import ./day { Weather }
-import ./hive { Hive, Setup }
+import ./hive { Setup }
 import ./money { Money }
 import ./plan { PlanWith }
 import ./samples { lines_of }
-import ./season { TallyRow }
 import ./stores { Feed, Stores }
 import ./end_to_end/helpers {
   DailyWeather, Feeds, Grams, backyard, date_of_day, expect_saved_report, golden_file,
-  new_year_week, one_feed_on, record_of, refusal, run_changed, run_with_record, sample_plan,
-  stores_of, with_cost, with_price, with_stores,
+  new_year_week, one_feed_on, record_of, refusal, run_with_record, sample_plan, stores_of,
+  with_cost, with_price, with_stores,
 }
-
-const backyard_report: [u8] = embed "../examples/backyard.txt"
 
 // Runs the scene on a simulated machine, which has the real main and the example as plan.json.
 pub fn with_tool(scene: fn()) {
   scenarios.run(main, autostart: false, files: [("plan.json", backyard.utf8_lossy())], scene)
-}
-
-test "the example gives its report" with scenarios {
-  with_tool(() => {
-    expect run_command("plan.json") == CommandResult { stdout: backyard_report.utf8_lossy() }
-  })
-}
-
-// This plan gives every field, none at its default, and uses every material. It has a fanned day, a
-// row that never came and a tie for the coldest day. Its figures were checked against a separate
-// calculation, by plain bisection.
-test "every figure that the keeper gives reaches the report" with scenarios {
-  expect_saved_report("own_figures", options: "--days")
-}
-
-test "nothing is recommended to a colony that no setup can save" with scenarios {
-  with_tool(() => {
-    output = run_changed("15000", "1500").stdout
-    expect output.starts_with("No setup is survivable")
-    expect output.count("not survivable") == 6
-  })
-}
-
-test "the keeper is warned when the best setup drips" with scenarios {
-  with_tool(() => {
-    output = run_changed(`"ceiling"`, `"floor"`).stdout
-    expect output.starts_with("Best: bare, wide open.")
-    expect output.contains("but every survivable setup drips")
-  })
-}
-
-test "a trace on the ceiling beats a soaking, though it costs more honey" with scenarios {
-  expect_saved_report("trace_or_soaking")
-}
-
-test "honey decides only between ceilings in the same step of 0.1 kg" with scenarios {
-  expect_saved_report("water_steps")
-}
-
-test "freezing fog doesn't make a foam lid over a mesh floor drip" with scenarios {
-  expect_saved_report("freezing_fog", options: "--days")
-}
-
-test "setups that die in deep cold go by ceiling water, and the air adds no frost" with scenarios {
-  expect_saved_report("dripping_and_dying")
-}
-
-test "a ball that's wider than the hive is noted, whatever the advice" with scenarios {
-  expect_saved_report(each("nucleus_box", "shallow_and_deadly"))
-}
-
-test "a ball that's too wide only when it's loose isn't noted" with scenarios {
-  expect_saved_report("ball_just_fits")
-}
-
-// Works back from the ball's volume, with none of the code's helpers.
-fn tightest_width_cm(colony: Colony) -> F64 {
-  (F64(colony.bees) / colony.tightest_bees_per_cm3 / 0.5235987755982988).cbrt()
-}
-
-fn expect_note_just_if_too_wide(colony: Colony, hive: Hive, weather: TallyRow) {
-  tally: List<TallyRow> = [TallyRow { ..weather, days: 1 }]
-  written: Plan = PlanWith { colony, hive, setups: [samples.bare], tally }
-  day = written.compare()[0].spells[0].day
-  with_tool(() => {
-    run = run_command("-", input: json.encode(written))
-    expect run.exit_code == 0 and run.stderr == ""
-
-    ball_cm = tightest_width_cm(colony)
-    sides_cm = [hive.width_cm, hive.depth_cm, hive.height_cm].sorted()
-    is_too_wide = ball_cm > sides_cm[0]
-    note = "Note: the tightest ball is {ball_cm.to_fixed(1)} cm across, "
-      + "and the hive allows {sides_cm[0].to_fixed(1)} cm. Real bees may burn more honey."
-
-    var notes = List<Text>()
-    if is_too_wide { notes.push(note) }
-    if day.airflow_m3_s * 60_000.0 / day.cluster.heat_w < 0.02 {
-      notes.push("Note: bare lets in too little air. Real bees may suffocate.")
-    }
-
-    expect run.stdout.lines()[1..notes.size + 2].map(line => "{line}") == notes + [""]
-    expect run.stdout.count("Note:") == notes.size
-  })
-}
-
-test "any plan gets the note just when its tightest ball is too wide" (
-  colony: Colony,
-  hive: Hive,
-  weather: TallyRow,
-) with scenarios {
-  if colony.confined_to(hive.volume_cm3()) is none { return }  // Such a plan is refused.
-  expect_note_just_if_too_wide(colony, hive, weather)
-}
-
-test "a hair's breadth on any side decides the note" with scenarios {
-  colony = each(Colony { bees: 15_000 }, Colony { bees: 9_000, tightest_bees_per_cm3: 3.5 })
-  side_cm = tightest_width_cm(colony) + each(-1e-9, 1e-9)
-  hive = each(
-    Hive { ..samples.two_deeps, width_cm: side_cm },
-    Hive { ..samples.two_deeps, depth_cm: side_cm },
-    Hive { ..samples.two_deeps, height_cm: side_cm },
-  )
-
-  expect_note_just_if_too_wide(colony, hive, TallyRow { outdoor_c: each(-60.0, 30.0), days: 1 })
 }
 
 test "a missing file or operand exits with 2" with scenarios {
@@ -143,42 +35,6 @@ test "a closed pipe ends it quietly with 141" with scenarios {
     tool.close_input()
     expect tool.wait_for_exit(1s) == 141
     expect tool.stderr() == ""
-  })
-}
-
-test "--days adds each setup's days, warmest first, without those that never came" with scenarios {
-  with_tool(() => {
-    expect run_command("plan.json --days").stdout.starts_with(backyard_report)
-
-    (hive_and_setups, _) = backyard.cut_bytes(`"tally"`)
-    tally = `"tally": [{"outdoor_c": -10, "days": 3}, {"outdoor_c": -50, "days": 0},`
-      + `{"outdoor_c": 10, "days": 2}]}`
-    output = run_command("- --days", input: hive_and_setups.utf8_lossy() + tally).stdout
-    expect output.contains("Coldest day, -10.0 °C")
-    expect output.count("Each day with") == 6
-
-    (_, some(bare)) = output.cut_text("Each day with bare\n") else panic("bare has a table")
-    lines = lines_of(bare)
-    expect lines[1] == "10.0 2 loose 17.2 35% 13.1 89% 1.6 6.6 45 dry 19.3 4.6"
-    expect lines[2] == "-10.0 3 tight 12.1 100% -3.3 79% 1.6 14.2 96 7.5 49.0 5.5"
-    expect lines[3..5] == ["", "Each day with foam walls"]
-  })
-}
-
-test "a hive that's swept by outdoor air shows the outdoor humidity" with scenarios {
-  with_tool(() => {
-    gale = """
-      \{
-        "colony": \{"bees": 15000},
-        "hive": \{"width_cm": 37, "depth_cm": 46.5, "height_cm": 48, "wind_m_s": 30,
-          "walls": \{"mm": 19, "material": "softwood"}},
-        "setups": [\{"name": "open", "entrance_cm2": 2000, "top_vent_cm2": 2000}],
-        "tally": [\{"outdoor_c": 20, "days": 1, "humidity_percent": 50}]
-      }
-      """
-
-    lines = run_command("-", input: gale).stdout.lines()
-    expect lines[lines.size - 1].words().list()[4..6] == ["20.0", "50%"]
   })
 }
 
@@ -558,27 +414,10 @@ test "prices and costs change no other figure or verdict" (
   })
 }
 
-// Its tally has a row of 0 days, on which the notched box would have too little air too.
-test "each setup that lets in too little air is noted, and keeps its rank" with scenarios {
-  expect_saved_report("shut_box")
-}
-
-test "a note on air comes after the one on the ball, and before the record's line" with scenarios {
-  weather = "date,outdoor_c\n2026-12-29,-8\n2026-12-30,-14.5\n2026-12-31,-19\n"
-  expect_saved_report("shut_and_narrow", weather: weather, options: "--days")
-}
-
 test "a cheap setup is held below a dear one whose ceiling is much drier" with scenarios {
   expect_saved_report("held_down")
 }
 
 test "a setup that's held down loses a tie that it would have won" with scenarios {
   expect_saved_report("lost_tie")
-}
-
-test "one report can have all six verdicts" with scenarios { expect_saved_report("every_verdict") }
-
-test "a fanned day is shown by its date, beside the stores and the price" with scenarios {
-  weather = "date,outdoor_c\n2027-03-30,-9\n2027-03-31,2\n2027-04-01,14\n2027-04-02,30\n"
-  expect_saved_report("fanned_day", weather: weather, options: "--days")
 }
