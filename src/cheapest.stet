@@ -121,7 +121,6 @@ pub fn rank(seasons: [Season]) -> List<Season> {
   claim is_cheapest_first(result, seasons.map(season => season.name))
   claim ranking.keeps_drips_below_dry(result)
   claim ranking.keeps_survivors_on_top(result)
-  claim ranking.keeps_starving_below(result)
   claim ranking.keeps_wetter_below(result)
 
   unpriced = ranking.rank(seasons)

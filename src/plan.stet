@@ -110,22 +110,7 @@ pub fn describe_mistake(mistake: json.Error, source: [u8]) -> Text {
 
 // Solves each setup's season, and returns them best first.
 pub fn Plan.compare(self) -> List<Season> {
-  // Each setup is there once, with its own season, and nothing else is.
-  claim result.size == @setups.size
-  claim every setup in @setups { result.count(solved => solved.name == setup.name) == 1 }
-  claim @colony.confined_to(@hive.volume_cm3()) is some(bees) and every setup in @setups {
-    any solved in result {
-      solved.is_of(Wintering { colony: bees, hive: @hive, setup }, @tally)
-        and solved.is_priced_at(@honey_price_per_kg, setup.cost)
-    }
-  }
-
   claim @is_solved_in(result)
-
-  claim every solved in result {
-    solved.first_date == @first_date and solved.draws_on(@stores)
-  }
-
   claim if @honey_price_per_kg is none {
     ranking.is_best_first(result)
       and ranking.keeps_ties_in_order(result, @setups.map(setup => setup.name))
@@ -133,7 +118,6 @@ pub fn Plan.compare(self) -> List<Season> {
     cheapest.is_cheapest_first(result, @setups.map(setup => setup.name))
   }
 
-  claim ranking.keeps_starving_below(result)
   claim ranking.keeps_drips_below_dry(result)
   claim ranking.keeps_survivors_on_top(result)
   claim ranking.keeps_wetter_below(result)
@@ -203,8 +187,10 @@ spec fn Plan.has_season(self, setup: Setup, solved: Season) -> Bool {
     and solved.draws_on(@stores)
 }
 
+// Each setup is there once, with its own season, and nothing else is.
 spec fn Plan.is_solved_in(self, seasons: [Season]) -> Bool {
-  seasons.all_distinct(solved => solved.name)
+  seasons.size == @setups.size
+    and seasons.all_distinct(solved => solved.name)
     and every setup in @setups {
       any solved in seasons { @has_season(setup, solved) }
     }

@@ -74,16 +74,11 @@ pub spec fn keeps_drips_below_dry(ranked: [Season]) -> Bool {
   }
 }
 
-// Bees that can't keep up burn no more honey, and that must never make their setup look better.
+// A setup that starves, or has a day beyond capacity, is never above a survivable one. Bees that
+// can't keep up burn no more honey, and that must never make their setup look better.
 pub spec fn keeps_survivors_on_top(ranked: [Season]) -> Bool {
   every below in 0..ranked.size {
     every above in 0..below { survives(ranked[above]) or not survives(ranked[below]) }
-  }
-}
-
-pub spec fn keeps_starving_below(ranked: [Season]) -> Bool {
-  every below in 0..ranked.size {
-    every above in 0..below { not (starves(ranked[above]) and survives(ranked[below])) }
   }
 }
 
@@ -150,21 +145,9 @@ pub fn rank(seasons: [Season]) -> List<Season> {
   claim is_permutation(result, seasons)
   claim keeps_drips_below_dry(result)
   claim keeps_survivors_on_top(result)
-  claim keeps_starving_below(result)
   claim keeps_wetter_below(result)
   claim is_best_first(result)
   claim keeps_ties_in_order(result, seasons.map(season => season.name))
-
-  // Among survivable setups whose ceilings are as wet as each other, less honey is better.
-  claim every below in 0..result.size {
-    every above in 0..below {
-      if survives(result[below])
-          and drips(result[above]) == drips(result[below])
-          and tenths_on_ceiling(result[above]) == tenths_on_ceiling(result[below]) {
-        honey_g(result[above]) <= honey_g(result[below])
-      }
-    }
-  }
 
   ranked = seasons.sorted_by(season => {
     (

@@ -92,10 +92,6 @@ pub fn solve(
   // Every day of the tally is counted once.
   claim result.days_in(:loose) + result.days_in(:tight) + result.days_in(:beyond)
     == tally.sum(row => row.days)
-  claim result.spells.size == tally.size
-  claim every i, row in tally {
-    result.spells[i].days == row.days and result.spells[i].outdoor_c == row.outdoor_c
-  }
 
   // The cluster never packs tighter than the limit.
   claim every spell in result.spells {

@@ -85,6 +85,12 @@ proof fn only_one_total_rises(a: Plan, before: [Season], b: Plan, after: [Season
       a.honey_price_per_kg else 0.0,
     )
   }
+
+  // Each setup has a season on both sides. The prover can find this by itself, but slowly.
+  prove every i, setup in a.setups {
+    (any was in before { a.has_season(setup, was) })
+      and any now in after { b.has_season(b.setups[i], now) }
+  }
 }
 
 pub proof fn raising_a_cost_never_moves_it_up(a: Plan, b: Plan, raised: Int) {
