@@ -110,50 +110,25 @@ pub fn describe_mistake(mistake: json.Error, source: [u8]) -> Text {
 
 // Solves each setup's season, and returns them best first.
 pub fn Plan.compare(self) -> List<Season> {
+  // The three rules in SPEC.md.
+  claim every solved in result { @counts_each_day_once(solved) }
+  claim every solved in result { @keeps_packing_limit(solved) }
+  claim ranking.keeps_drips_below_dry(result)
+
+  // What's in each season.
   claim @is_solved_in(result)
+  claim every solved in result { @keeps_ball_in_hive(solved) }
+  claim every solved in result { @has_true_states(solved) }
+  claim every solved in result { ranking.survives(solved) == @is_fed_and_warm(solved) }
+
+  // The rest of the order.
+  claim ranking.keeps_survivors_on_top(result)
+  claim ranking.keeps_wetter_below(result)
   claim if @honey_price_per_kg is none {
     ranking.is_best_first(result)
       and ranking.keeps_ties_in_order(result, @setups.map(setup => setup.name))
   } else {
     cheapest.is_cheapest_first(result, @setups.map(setup => setup.name))
-  }
-
-  claim ranking.keeps_drips_below_dry(result)
-  claim ranking.keeps_survivors_on_top(result)
-  claim ranking.keeps_wetter_below(result)
-  claim every solved in result {
-    solved.days_in(:loose) + solved.days_in(:tight) + solved.days_in(:beyond)
-      == @tally.sum(row => row.days)
-  }
-
-  claim every solved in result {
-    every spell in solved.spells {
-      spell.day.cluster.bees_per_cm3 <= @colony.tightest_bees_per_cm3
-    }
-  }
-
-  // Each day's state follows from the keeper's own figures.
-  claim every solved in result {
-    every spell in solved.spells {
-      spell.day.cluster.is_true_to_state(@colony, spell.day.inside_c)
-    }
-  }
-
-  // A setup is survivable just when the bees don't starve, and keep warm, within their maximum, on
-  // every day.
-  claim every solved in result {
-    ranking.survives(solved)
-      == (not ranking.starves(solved) and every spell in solved.spells {
-        spell.days == 0 or spell.day.cluster.keeps_warm(@colony, spell.day.inside_c)
-      })
-  }
-
-  // The ball never takes more than the hive's volume.
-  claim every solved in result {
-    room_cm3 = @hive.width_cm * @hive.depth_cm * @hive.height_cm
-    every spell in solved.spells {
-      spell.day.cluster.bees_per_cm3 >= F64(@colony.bees) / room_cm3
-    }
   }
 
   colony = @colony.confined_to(@hive.volume_cm3()) else panic("a plan's bees fit in its hive")
@@ -170,21 +145,20 @@ pub fn Plan.compare(self) -> List<Season> {
 
   // Confining the colony changes no figure that a day's state depends on. The prover can find this
   // by itself, but slowly.
-  prove every solved in seasons {
-    every spell in solved.spells {
-      spell.day.cluster.is_true_to_state(@colony, spell.day.inside_c)
-    }
-  }
+  prove every solved in seasons { @has_true_states(solved) }
 
   if @honey_price_per_kg is none { ranking.rank(seasons) } else { cheapest.rank(seasons) }
 }
 
-spec fn Plan.has_season(self, setup: Setup, solved: Season) -> Bool {
-  @colony.confined_to(@hive.volume_cm3()) is some(bees)
-    and solved.is_of(Wintering { colony: bees, hive: @hive, setup }, @tally)
-    and solved.is_priced_at(@honey_price_per_kg, setup.cost)
-    and solved.first_date == @first_date
-    and solved.draws_on(@stores)
+spec fn Plan.counts_each_day_once(self, solved: Season) -> Bool {
+  solved.days_in(:loose) + solved.days_in(:tight) + solved.days_in(:beyond)
+    == @tally.sum(row => row.days)
+}
+
+spec fn Plan.keeps_packing_limit(self, solved: Season) -> Bool {
+  every spell in solved.spells {
+    spell.day.cluster.bees_per_cm3 <= @colony.tightest_bees_per_cm3
+  }
 }
 
 // Each setup is there once, with its own season, and nothing else is.
@@ -197,4 +171,35 @@ spec fn Plan.is_solved_in(self, seasons: [Season]) -> Bool {
     and every solved in seasons {
       any setup in @setups { @has_season(setup, solved) }
     }
+}
+
+// The season is this setup's, with the plan's weather, price, dates and stores.
+spec fn Plan.has_season(self, setup: Setup, solved: Season) -> Bool {
+  @colony.confined_to(@hive.volume_cm3()) is some(bees)
+    and solved.is_of(Wintering { colony: bees, hive: @hive, setup }, @tally)
+    and solved.is_priced_at(@honey_price_per_kg, setup.cost)
+    and solved.first_date == @first_date
+    and solved.draws_on(@stores)
+}
+
+// The ball never takes more than the hive's volume.
+spec fn Plan.keeps_ball_in_hive(self, solved: Season) -> Bool {
+  room_cm3 = @hive.width_cm * @hive.depth_cm * @hive.height_cm
+  every spell in solved.spells {
+    spell.day.cluster.bees_per_cm3 >= F64(@colony.bees) / room_cm3
+  }
+}
+
+// Each day's state follows from the keeper's own figures.
+spec fn Plan.has_true_states(self, solved: Season) -> Bool {
+  every spell in solved.spells {
+    spell.day.cluster.is_true_to_state(@colony, spell.day.inside_c)
+  }
+}
+
+// The bees don't starve, and keep warm, within their maximum, on every day.
+spec fn Plan.is_fed_and_warm(self, solved: Season) -> Bool {
+  not ranking.starves(solved) and every spell in solved.spells {
+    spell.days == 0 or spell.day.cluster.keeps_warm(@colony, spell.day.inside_c)
+  }
 }
