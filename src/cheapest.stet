@@ -38,20 +38,20 @@ pub spec fn is_cheapest_first(ranked: [Season], names: [Text]) -> Bool {
 // What decides a setup's place. It's worked out once, since each takes a pass over the season.
 data Entry {
   place: Int,  // Where it would be without a price.
-  is_lost: Bool = false,
+  is_survivable: Bool,
   is_dripping: Bool = false,
   ceiling_kg: F64 = 0.0,
   cost: Cents = 0,
 } where ceiling_kg.is_finite()
 
 spec fn Entry.stands_for(self, season: Season) -> Bool {
-  @is_lost == not survives(season)
-    and if @is_lost {
-      @cost == 0
-    } else {
+  @is_survivable == survives(season)
+    and if @is_survivable {
       @is_dripping == drips(season)
         and identical(@ceiling_kg, ceiling_kg(season))
         and season.total_cost == @cost
+    } else {
+      @cost == 0
     }
 }
 
@@ -59,10 +59,11 @@ fn entry_for(season: Season, place: Int) -> Entry {
   claim result.place == place and result.stands_for(season)
 
   // Setups that aren't survivable all tie, and so keep their order.
-  if not is_survivable(season) { return Entry { place, is_lost: true } }
+  if not is_survivable(season) { return Entry { place, is_survivable: false } }
 
   Entry {
     place,
+    is_survivable: true,
     is_dripping: is_dripping(season),
     ceiling_kg: season.water_kg(:ceiling),
     cost: season.total_cost else panic("every season has the plan's price"),
@@ -71,7 +72,7 @@ fn entry_for(season: Season, place: Int) -> Entry {
 
 // Whether this setup has to stay below the other, however cheap it is.
 fn Entry.is_held_by(self, other: Entry) -> Bool {
-  if @is_lost or other.is_lost { return not other.is_lost }
+  if not (@is_survivable and other.is_survivable) { return other.is_survivable }
   @is_dripping and (not other.is_dripping or @ceiling_kg - other.ceiling_kg >= 0.1)
 }
 
@@ -87,8 +88,10 @@ fn find_next(entries: [Entry]) -> Int {
     entries[result].is_no_dearer(entry) or any other in entries { entry.is_held_by(other) }
   }
 
-  // If any entry holds another down, this one does.
-  safest = entries.min_by(entry => (entry.is_lost, entry.is_dripping, entry.ceiling_kg))
+  // An entry holds another down only by being survivable, by being dry, or by having less on its
+  // ceiling, and doing better on those never loosens its hold. The safest is the best on them, in
+  // that order, so it holds down every entry that any other does, and no other needs to be tried.
+  safest = entries.min_by(entry => (not entry.is_survivable, entry.is_dripping, entry.ceiling_kg))
     else panic("there's an entry")
   entries.find_min_by(entry => (entry.is_held_by(safest), entry.cost, entry.place))
     else panic("there's an entry")
@@ -116,14 +119,14 @@ fn fill_places(edit entries: [Entry]) {
   }
 }
 
-pub fn rank(seasons: [Season]) -> List<Season> {
+pub fn rank_by_price(seasons: [Season]) -> List<Season> {
   claim is_permutation(result, seasons)
   claim is_cheapest_first(result, seasons.map(season => season.name))
   claim ranking.keeps_drips_below_dry(result)
   claim ranking.keeps_survivors_on_top(result)
   claim ranking.keeps_wetter_below(result)
 
-  unpriced = ranking.rank(seasons)
+  unpriced = ranking.rank_without_price(seasons)
   var entries = List.filled_by(unpriced.size, place => entry_for(unpriced[place], place))
   spec listed = entries
   fill_places(edit entries)
@@ -154,7 +157,7 @@ pub fn rank(seasons: [Season]) -> List<Season> {
   prove every below in 0..ranked.size {
     every above in 0..below {
       if entries[above].is_no_dearer(entries[below])
-          and entries[above].is_lost == entries[below].is_lost {
+          and entries[above].is_survivable == entries[below].is_survivable {
         is_preferred(ranked[above], ranked[below], names)
       }
     }

@@ -14,17 +14,21 @@ test "a cent decides between survivors, and money does nothing for the others" {
     priced("cheap", 0.0, 900),
   ]
 
-  expect_order(rank, seasons, "cheap, dear, starves dry, starves wet, freezes")
+  expect_order(rank_by_price, seasons, "cheap, dear, starves dry, starves wet, freezes")
 }
 
 test "no saving puts a trace on the ceiling above a dry one" {
-  expect_order(rank, [priced("trace", 1e-9, 0), priced("dry", 0.0, 100_000_000)], "dry, trace")
+  expect_order(
+    rank_by_price,
+    [priced("trace", 1e-9, 0), priced("dry", 0.0, 100_000_000)],
+    "dry, trace",
+  )
 }
 
 test "money decides between dripping ceilings just when they're under 0.1 kg apart" {
-  expect_order(rank, [priced("50 g", 0.05, 9), priced("149 g", 0.149, 1)], "149 g, 50 g")
-  expect_order(rank, [priced("50 g", 0.05, 9), priced("151 g", 0.151, 1)], "50 g, 151 g")
-  expect_order(rank, [priced("50 g", 0.05, 9), priced("149 g", 0.149, 9)], "50 g, 149 g")
+  expect_order(rank_by_price, [priced("50 g", 0.05, 9), priced("149 g", 0.149, 1)], "149 g, 50 g")
+  expect_order(rank_by_price, [priced("50 g", 0.05, 9), priced("151 g", 0.151, 1)], "50 g, 151 g")
+  expect_order(rank_by_price, [priced("50 g", 0.05, 9), priced("149 g", 0.149, 9)], "50 g, 149 g")
 }
 
 test "a cheap setup waits only until those that are much drier have their places" {
@@ -35,7 +39,7 @@ test "a cheap setup waits only until those that are much drier have their places
     priced("170 g", 0.17, 1),
   ]
 
-  expect_order(rank, seasons, "110 g, 50 g, 170 g, 120 g")
+  expect_order(rank_by_price, seasons, "110 g, 50 g, 170 g, 120 g")
 }
 
 // Small ranges make ties and near misses common. Water is in units of 30 g.
@@ -61,14 +65,15 @@ fn breaks_a_drip_rule(above: Season, below: Season) -> Bool {
 // Takes the survivors cheapest first, with ties in the order that they'd have without a price, and
 // passes over one only while it would break a rule about drips. The others come last.
 test "the order matches a plain model" (field: Field) {
-  unpriced = ranking.rank(seasons_of(field))
+  unpriced = ranking.rank_without_price(seasons_of(field))
   var waiting = unpriced.filter(is_survivable).sorted_by(season => season.total_cost else 0)
   var expected = List<Season>()
   while waiting.find_where(a => not waiting.any(b => breaks_a_drip_rule(a, b))) is some(next) {
     expected.push(waiting.remove(next))
   }
 
-  expect rank(seasons_of(field)) == expected + unpriced.filter(season => not is_survivable(season))
+  expect rank_by_price(seasons_of(field))
+    == expected + unpriced.filter(season => not is_survivable(season))
 }
 
 test "raising a setup's cost never moves it up" (field: Field, rise: Small) {
@@ -81,5 +86,5 @@ test "raising a setup's cost never moves it up" (field: Field, rise: Small) {
 }
 
 fn place_of(name: Str, seasons: [Season]) -> Int {
-  rank(seasons).find_where(season => season.name == name) else panic("it's ranked")
+  rank_by_price(seasons).find_where(season => season.name == name) else panic("it's ranked")
 }

@@ -147,7 +147,11 @@ pub fn Plan.compare(self) -> List<Season> {
   // by itself, but slowly.
   prove every solved in seasons { @has_true_states(solved) }
 
-  if @honey_price_per_kg is none { ranking.rank(seasons) } else { cheapest.rank(seasons) }
+  if @honey_price_per_kg is none {
+    ranking.rank_without_price(seasons)
+  } else {
+    cheapest.rank_by_price(seasons)
+  }
 }
 
 spec fn Plan.counts_each_day_once(self, solved: Season) -> Bool {

@@ -1,4 +1,5 @@
-// Puts the setups' seasons in order, best first.
+// Puts the setups' seasons in order, best first, when there's no price. cheapest.stet starts from
+// this order when there is one.
 import ./season { Season }
 
 pub fn is_survivable(season: Season) -> Bool {
@@ -48,7 +49,7 @@ pub spec fn drips(season: Season) -> Bool {
   any spell in season.spells { spell.days > 0 and spell.day.ceiling.water_kg_s > 0.0 }
 }
 
-spec fn deadly_days(season: Season) -> Int {
+spec fn days_beyond_capacity(season: Season) -> Int {
   season.spells.sum(spell => if spell.day.cluster.state is :beyond { spell.days } else { 0 })
 }
 
@@ -82,15 +83,16 @@ pub spec fn keeps_survivors_on_top(ranked: [Season]) -> Bool {
   }
 }
 
-// Of two dripping setups that are as deadly, and that both starve or both don't, one with 0.1 kg
-// more on its ceiling is never above the other. The prover takes the worst case of each rounding,
-// so this leaves it a milligram, and stops at 1,000 tonnes. A test covers that last milligram.
+// Of two dripping setups with the same days beyond capacity, that both starve or both don't, one
+// with 0.1 kg more on its ceiling is never above the other. The prover takes the worst case of each
+// rounding, so this leaves it a milligram, and stops at 1,000 tonnes. A test covers that last
+// milligram.
 pub spec fn keeps_wetter_below(ranked: [Season]) -> Bool {
   every below in 0..ranked.size {
     every above in 0..below {
       not (drips(ranked[above])
         and drips(ranked[below])
-        and deadly_days(ranked[above]) == deadly_days(ranked[below])
+        and days_beyond_capacity(ranked[above]) == days_beyond_capacity(ranked[below])
         and starves(ranked[above]) == starves(ranked[below])
         and is_clearly_more(ceiling_kg(ranked[above]), ceiling_kg(ranked[below])))
     }
@@ -104,7 +106,10 @@ spec fn is_clearly_more(kg: F64, other_kg: F64) -> Bool {
 // Fewer days beyond capacity come first, then not starving, then a dry ceiling, then fewer whole
 // tenths of a kilogram on the ceiling, and then less honey.
 pub spec fn is_no_worse(a: Season, b: Season) -> Bool {
-  if deadly_days(a) != deadly_days(b) { return deadly_days(a) < deadly_days(b) }
+  if days_beyond_capacity(a) != days_beyond_capacity(b) {
+    return days_beyond_capacity(a) < days_beyond_capacity(b)
+  }
+
   if starves(a) != starves(b) { return starves(b) }
   if drips(a) != drips(b) { return drips(b) }
   if tenths_on_ceiling(a) != tenths_on_ceiling(b) {
@@ -141,7 +146,7 @@ proof fn more_water_is_a_later_step(kg: F64, other_kg: F64) {
   claim if is_clearly_more(kg, other_kg) { whole_tenths(kg) > whole_tenths(other_kg) }
 }
 
-pub fn rank(seasons: [Season]) -> List<Season> {
+pub fn rank_without_price(seasons: [Season]) -> List<Season> {
   claim is_permutation(result, seasons)
   claim keeps_drips_below_dry(result)
   claim keeps_survivors_on_top(result)

@@ -12,7 +12,7 @@ test "survival comes first, then a dry ceiling, and then honey" {
   ]
 
   expected = "thrifty, hungry, drips once, dies dry, dies wet, dies often"
-  expect_order(rank, seasons, expected)
+  expect_order(rank_without_price, seasons, expected)
 }
 
 test "setups that tie to the gram keep the keeper's order" {
@@ -21,7 +21,7 @@ test "setups that tie to the gram keep the keeper's order" {
     Season { name: "a", spells: [spell(9, :loose, dry, 5.0)] },
   ]
 
-  expect names_of(rank(seasons)) == "z, a"
+  expect names_of(rank_without_price(seasons)) == "z, a"
 }
 
 test "ceiling water counts in whole steps of 0.1 kg, whether or not the bees survive" {
@@ -37,7 +37,7 @@ test "ceiling water counts in whole steps of 0.1 kg, whether or not the bees sur
   ]
 
   expected = "dry, 99 g, 40 g, 3 g, 140 g, 101 g, soaked"
-  expect_order(rank, seasons, expected)
+  expect_order(rank_without_price, seasons, expected)
 }
 
 // Rounding could only matter at the edge of a step, so this tries the floats around each one.
@@ -49,7 +49,7 @@ test "a ceiling with just 0.1 kg more is below the other, though it saves honey"
         wetter = one_day_season("wetter", :tight, more, 5.0)
         drier = one_day_season("drier", :tight, less, 30.0)
         if wetter.water_kg(:ceiling) - drier.water_kg(:ceiling) < 0.1 { continue }
-        expect names_of(rank([wetter, drier])) == "drier, wetter"
+        expect names_of(rank_without_price([wetter, drier])) == "drier, wetter"
         pairs += 1
       }
     }
@@ -73,5 +73,5 @@ test "not starving comes after days beyond capacity, and before the ceiling and 
   ]
 
   expected = "soaked, starves dry, starves damp, starves soaked, freezes, freezes and starves"
-  expect_order(rank, seasons, expected)
+  expect_order(rank_without_price, seasons, expected)
 }

@@ -58,8 +58,8 @@ test "the total cost is added to advice that names the best setup, and to no oth
   expect advice(Season { ..season, total_cost: 123_405 })
     == advice(season).trim_end() + " Total cost: 1234.05.\n"
 
-  lost = each(starved(season), Season { ..season, spells: [spell(1, :beyond, dry, 10.0)] })
-  expect advice(Season { ..lost, total_cost: 123_405 }) == advice(lost)
+  unsurvivable = each(starved(season), Season { ..season, spells: [spell(1, :beyond, dry, 10.0)] })
+  expect advice(Season { ..unsurvivable, total_cost: 123_405 }) == advice(unsurvivable)
 }
 
 fn air_note_for(name: Str) -> Text {
@@ -154,18 +154,18 @@ test "the printed report keeps the rules for any plan" (
   }
 
   lines = lines_of(report).filter(line => not line.starts_with("Note: "))
-  var has_dripped = false, has_killed = false
+  var has_dripped = false, was_unsurvivable = false
   for line in lines[3..6] {
     first = if honey_price_per_kg is none { 3 } else { 4 }
     days =
       line.words().list()[first..first + 3].map(cell => cell.to_int() else panic("days are whole"))
     expect days.sum() == tally.sum(row => row.days)
 
-    kills = line.contains("not survivable")
-    expect kills == (days[2] > 0)
-    expect kills or not has_killed
+    is_unsurvivable = line.contains("not survivable")
+    expect is_unsurvivable == (days[2] > 0)
+    expect is_unsurvivable or not was_unsurvivable
     expect not (has_dripped and line.ends_with("dry ceiling"))
-    has_killed = kills
+    was_unsurvivable = is_unsurvivable
     has_dripped = has_dripped or line.ends_with("drips")
   }
 

@@ -10,7 +10,7 @@ import /src/season { TallyRow }
 import ./helpers { expect_saved_report }
 
 test "a ball that's wider than the hive is noted, whatever the advice" with scenarios {
-  expect_saved_report(each("nucleus_box", "shallow_and_deadly"))
+  expect_saved_report(each("nucleus_box", "shallow_and_beyond_capacity"))
 }
 
 test "a ball that's too wide only when it's loose isn't noted" with scenarios {
