@@ -13,9 +13,13 @@ import /src/stores { Feed, Stores }
 
 pub const backyard: [u8] = embed "../../examples/backyard.json"
 const golden = embed "../../test/golden/"
+const examples = embed "../../examples/"
 
-pub fn golden_file(name: Str) -> Text {
-  (_, contents) = golden.first_where(file => file.0 == name) else panic("the file is saved")
+// A file in test/golden/ or examples/.
+pub fn saved_file(name: Str) -> Text {
+  found =
+    golden.first_where(file => file.0 == name) else examples.first_where(file => file.0 == name)
+  (_, contents) = found else panic("the file is saved")
   contents.utf8_lossy()
 }
 
@@ -30,22 +34,22 @@ pub fn run_with_record(source: Str, weather: Str, options: Str = "") -> CommandR
   run_command("- --weather winter.csv {options}", input: source)
 }
 
-// Runs a plan, and compares all that's printed with NAME.txt in test/golden/. The plan is NAME.json
-// there, unless `source` gives another.
+// Runs a plan, and compares all that's printed with the saved NAME.txt. The plan is NAME.json,
+// unless `source` gives another.
 pub fn expect_saved_report(
   name: Str,
   source: Str? = none,
   weather: Str? = none,
   options: Str = "",
 ) {
-  written: Text = if source is some(given) { given } else { golden_file("{name}.json") }
+  written: Text = if source is some(given) { given } else { saved_file("{name}.json") }
   with_tool(() => {
     run = match weather {
       none => run_command("- {options}", input: written)
       some(csv) => run_with_record(written, csv, options)
     }
 
-    expect run == CommandResult { stdout: golden_file("{name}.txt") }
+    expect run == CommandResult { stdout: saved_file("{name}.txt") }
   })
 }
 

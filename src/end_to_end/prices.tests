@@ -8,7 +8,7 @@ import /src/plan { PlanWith }
 import /src/samples { lines_of }
 import ./helpers {
   DailyWeather, Feeds, Grams, date_of_day, expect_saved_report, new_year_week, record_of, refusal,
-  run_with_record, sample_plan, stores_of, with_cost, with_price,
+  run_with_record, sample_plan, saved_file, stores_of, with_cost, with_price,
 }
 
 test "a cost needs a price, even a cost of 0, with a tally or a record" with scenarios {
@@ -39,7 +39,7 @@ test "setups that starve show their totals, but don't go by them" with scenarios
 }
 
 test "a lid that costs less in all beats a box that saves honey" with scenarios {
-  expect_saved_report("lid_is_cheapest")
+  expect_saved_report("prices")
 }
 
 test "totals that print the same go by honey and then the plan, at a price of 0" with scenarios {
@@ -65,7 +65,15 @@ test "setups that cost nothing but drip stay below dry ones, and below drier one
 }
 
 test "a cheap setup is held below a dear one whose ceiling is much drier" with scenarios {
-  expect_saved_report("held_down")
+  expect_saved_report("vents")
+}
+
+test "without the setup that holds it down, the cheap one passes the other" with scenarios {
+  written = plan.read(saved_file("vents.json"))
+  with_tool(() => {
+    source = json.encode(PlanWith { ..written, setups: copy written.setups[..2] })
+    expect run_command("-", input: source).stdout.starts_with("Best: vent 30.")
+  })
 }
 
 test "a setup that's held down loses a tie that it would have won" with scenarios {

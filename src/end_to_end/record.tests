@@ -4,12 +4,12 @@ import time { Date }
 import server/scenarios { CommandResult, run_command }
 import /src/main { with_tool }
 import ./helpers {
-  DailyWeather, date_of_day, expect_saved_report, golden_file, record_of, refusal, run_with_record,
-  sample_plan, with_stores,
+  DailyWeather, date_of_day, expect_saved_report, record_of, refusal, run_with_record, sample_plan,
+  saved_file, with_stores,
 }
 
 test "a spreadsheet's record stands in for the tally, and --days goes by date" with scenarios {
-  expect_saved_report("leap_day", weather: golden_file("leap_day.csv"), options: "--days")
+  expect_saved_report("leap_day", weather: saved_file("leap_day.csv"), options: "--days")
 }
 
 test "a record gives its dates, and the report of a tally with a row for each of its days" (
@@ -30,7 +30,7 @@ test "a record gives its dates, and the report of a tally with a row for each of
 test "a record with odd spaces gives the report for its own humidity" with scenarios {
   expect_saved_report(
     "odd_spaces",
-    source: golden_file("bare_or_lid.json"),
+    source: saved_file("bare_or_lid.json"),
     weather: "\u{a0}date,outdoor_c,humidity_percent\u{a0}\n2027-01-01,2\u{a0},100\n"
       + "2027-01-02\u{2009},4,\u{a0}\n2027-01-03,3,\u{202f}95\n",
   )
@@ -39,7 +39,7 @@ test "a record with odd spaces gives the report for its own humidity" with scena
 test "a record with spaces beside its quotes gives its report" with scenarios {
   expect_saved_report(
     "spaced_quotes",
-    source: golden_file("bare_or_lid.json"),
+    source: saved_file("bare_or_lid.json"),
     weather: "\"date\" , outdoor_c, \"note, if any\", \"humidity_percent\"\r\n"
       + "2027-01-01, -3.5, \"snow, wind\", 70\r\n"
       + "2027-01-02, \"-12\" , \"6\"\" of snow, \"\"dry\"\", \r\nand more\"\t, \"\" \r\n"
@@ -51,7 +51,7 @@ test "a mistake in the record is reported with its file and line" with scenarios
   with_tool(() => {
     gap = "date,outdoor_c\n2026-12-29,-8\n2026-12-30,-14.5\n2027-01-01,-15\n2027-01-02,-11\n"
       + "2027-01-03,-2\n2027-01-04,3\n"
-    expect run_with_record(golden_file("leap_day.json"), gap)
+    expect run_with_record(saved_file("leap_day.json"), gap)
       == refusal("winter.csv: line 4: date must be the day after 2026-12-30")
   })
 }
@@ -60,13 +60,13 @@ test "text after a closing quote is reported with its file and line" with scenar
   weather =
     "date, outdoor_c, note\n2027-01-01, -3.5, \"snow,\nwind\" \n2027-01-02, \"-1\" 2, calm\n"
   with_tool(() => {
-    expect run_with_record(golden_file("bare_or_lid.json"), weather)
+    expect run_with_record(saved_file("bare_or_lid.json"), weather)
       == refusal("winter.csv: line 4: there's text after a cell's closing quote")
   })
 }
 
 test "a record that was cut short shows where it ends" with scenarios {
-  source = with_stores(golden_file("bare_or_lid.json"), `{"honey_kg": 0.35}`)
+  source = with_stores(saved_file("bare_or_lid.json"), `{"honey_kg": 0.35}`)
   weather = "date,outdoor_c,humidity_percent\n2026-12-30,-19,80\n2026-12-31,-15,75\n"
     + "2027-01-01,-11,70\n2027-01-02,-1,80"
   expect_saved_report("cut_short", source, weather)
@@ -75,7 +75,7 @@ test "a record that was cut short shows where it ends" with scenarios {
 test "a day that ditto marks swallow isn't among the record's dates" with scenarios {
   weather = "date,outdoor_c,note\n2027-01-01,-3,snow\n2027-01-02,-3,\"\n2027-01-03,-40,\"\n"
   with_tool(() => {
-    expect run_with_record(golden_file("bare_or_lid.json"), weather).stdout.lines()[1]
+    expect run_with_record(saved_file("bare_or_lid.json"), weather).stdout.lines()[1]
       == "Record: 2027-01-01 to 2027-01-02, 2 days. Humidity is taken as 80% on 2 days."
   })
 }
@@ -83,7 +83,7 @@ test "a day that ditto marks swallow isn't among the record's dates" with scenar
 test "a misnamed humidity column isn't guessed at, but shows as assumed" with scenarios {
   expect_saved_report(
     "misnamed_humidity",
-    source: golden_file("bare_or_lid.json"),
+    source: saved_file("bare_or_lid.json"),
     weather: "date,outdoor_c,Humidity_percent\n2027-01-01,2,100\n",
   )
 }
@@ -119,7 +119,7 @@ test "any record's report gives the dates that were counted, and the days of ass
   }
 
   with_tool(() => {
-    lines = run_with_record(golden_file("leap_day.json"), weather, "--days").stdout.lines()
+    lines = run_with_record(saved_file("leap_day.json"), weather, "--days").stdout.lines()
     expect lines[1..3] == ["Record: {start} to {last}, {span}.{assumed}", ""]
 
     // The only setup's days come last, under their heading.

@@ -2,8 +2,8 @@
 import server/scenarios { run_command }
 import /src/main { with_tool }
 import ./helpers {
-  backyard, bare_plan, golden_file, new_year_week, one_feed_on, refusal, run_changed,
-  run_with_record, with_cost, with_stores,
+  backyard, bare_plan, new_year_week, one_feed_on, refusal, run_changed, run_with_record,
+  saved_file, with_cost, with_stores,
 }
 
 test "a mistake in the plan is reported with its line, and nothing is compared" with scenarios {
@@ -32,7 +32,7 @@ test "a name that would print like another setup's is refused" with scenarios {
 
 test "a plan needs a tally unless there's a record" with scenarios {
   with_tool(() => {
-    expect run_command("-", input: golden_file("leap_day.json"))
+    expect run_command("-", input: saved_file("leap_day.json"))
       == refusal("line 1: tally is needed")
   })
 }
@@ -73,7 +73,7 @@ test "a mistake in the plan is refused in the same words with a record" with sce
     source = backyard.utf8_lossy().replace(part, replacement)
     refused = run_command("-", input: source)
     expect refused.exit_code == 1
-    expect run_with_record(source, golden_file("leap_day.csv")) == refused
+    expect run_with_record(source, saved_file("leap_day.csv")) == refused
   })
 }
 

@@ -2,13 +2,11 @@
 import server/scenarios { CommandResult, run_command }
 import /src/main { with_tool }
 import /src/samples { lines_of }
-import ./helpers { backyard, expect_saved_report, run_changed }
-
-const backyard_report: [u8] = embed "../../examples/backyard.txt"
+import ./helpers { backyard, expect_saved_report, run_changed, saved_file }
 
 test "the example gives its report" with scenarios {
   with_tool(() => {
-    expect run_command("plan.json") == CommandResult { stdout: backyard_report.utf8_lossy() }
+    expect run_command("plan.json") == CommandResult { stdout: saved_file("backyard.txt") }
   })
 }
 
@@ -55,7 +53,7 @@ test "setups that die in deep cold go by ceiling water, and the air adds no fros
 
 test "--days adds each setup's days, warmest first, without those that never came" with scenarios {
   with_tool(() => {
-    expect run_command("plan.json --days").stdout.starts_with(backyard_report)
+    expect run_command("plan.json --days").stdout.starts_with(saved_file("backyard.txt"))
 
     (hive_and_setups, _) = backyard.cut_bytes(`"tally"`)
     tally = `"tally": [{"outdoor_c": -10, "days": 3}, {"outdoor_c": -50, "days": 0},`

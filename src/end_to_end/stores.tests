@@ -8,13 +8,12 @@ import /src/plan { PlanWith }
 import /src/samples
 import /src/stores { Feed, Stores }
 import ./helpers {
-  DailyWeather, Feeds, Grams, backyard, date_of_day, expect_saved_report, golden_file,
-  new_year_week, one_feed_on, record_of, refusal, run_with_record, sample_plan, stores_of,
-  with_stores,
+  DailyWeather, Feeds, Grams, backyard, date_of_day, expect_saved_report, new_year_week,
+  one_feed_on, record_of, refusal, run_with_record, sample_plan, saved_file, stores_of, with_stores,
 }
 
 test "a feed has to be on one of the record's dates" with scenarios {
-  source = golden_file("leap_day.json")
+  source = saved_file("leap_day.json")
   with_tool(() => {
     for date in ["2026-12-29", "2027-01-04"] {
       expect run_with_record(with_stores(source, one_feed_on(date)), new_year_week).exit_code == 0
@@ -54,7 +53,7 @@ test "stores are refused unless each amount is 0 to 500 and each date is real" w
 
   stores = one_feed_on("2027-01-01").replace(part, replacement)
   with_tool(() => {
-    run = run_with_record(with_stores(golden_file("leap_day.json"), stores), new_year_week)
+    run = run_with_record(with_stores(saved_file("leap_day.json"), stores), new_year_week)
     if problem is some(words) {
       expect run.exit_code == 1 and run.stderr.starts_with("huddle: line 7: {words}")
     } else {
@@ -64,7 +63,7 @@ test "stores are refused unless each amount is 0 to 500 and each date is real" w
 }
 
 test "a dripping setup that lasts the winter is above a dry one that starves" with scenarios {
-  expect_saved_report("fed_in_february", weather: golden_file("whole_winter.csv"))
+  expect_saved_report("fed_in_february", weather: saved_file("whole_winter.csv"))
 }
 
 test "--days shows what's left until the bees starve, and a later feed is too late" with scenarios {
@@ -72,7 +71,7 @@ test "--days shows what's left until the bees starve, and a later feed is too la
 }
 
 test "if every setup starves, the keeper is told how much to feed and by when" with scenarios {
-  expect_saved_report("best_if_fed", weather: golden_file("whole_winter.csv"))
+  expect_saved_report("best_if_fed", weather: saved_file("whole_winter.csv"))
 }
 
 test "with a tally, the stores are set against the whole season's honey" with scenarios {
