@@ -26,8 +26,6 @@ None.
 15. A setup gets the note on air just when it lets in too little on some day.
 
 ## Other rules that a user would notice
-- Any water or frost on the ceiling is a drip, however little. Wet walls or a wet floor aren't.
-- "Best if fed" doesn't go by money at all.
 - A total cost that's just halfway between two hundredths, such as 1.005, may be rounded either way.
 - A day beyond capacity burns honey at the maximum rate, and the rest of the season is still counted.
 - Bees fan to keep the hive from passing 35 °C, which costs them no honey.
