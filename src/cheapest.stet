@@ -72,7 +72,8 @@ fn entry_for(season: Season, place: Int) -> Entry {
 
 // Whether this setup has to stay below the other, however cheap it is.
 fn Entry.is_held_by(self, other: Entry) -> Bool {
-  if not (@is_survivable and other.is_survivable) { return other.is_survivable }
+  if not other.is_survivable { return false }
+  if not @is_survivable { return true }
   @is_dripping and (not other.is_dripping or @ceiling_kg - other.ceiling_kg >= 0.1)
 }
 
